@@ -1,0 +1,24 @@
+// Helpers that let a test draw its input, with one item for each second from 0.
+import ./timeline { Span, Timeline }
+
+// Joins equal neighbors into one span, and leaves a gap for each none.
+pub fn timeline_of<T: Equal + Copy>(seconds: [T?]) -> Timeline<T> {
+  var drawn = Timeline<T>(), start = 0
+  for second, held in seconds {
+    end = second + 1
+    if end < seconds.size and seconds[end] == held { continue }
+    if held is some(value) { drawn.push(Span { start, end, value }) }
+    start = end
+  }
+
+  drawn
+}
+
+// Each letter is a name, and a space is a gap.
+pub fn named(picture: Str) -> Timeline<Text> {
+  timeline_of<Text>(picture.char_list().map(letter => name_of(letter)))
+}
+
+fn name_of(letter: Char) -> Text? {
+  if letter == ' ' { none } else { "{letter}" }
+}

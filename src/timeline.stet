@@ -25,6 +25,13 @@ pub fn Timeline.ends_by(self, second: Second) -> Bool {
 pub fn Timeline.push(edit self, take span: Span<T>) {
   require @ends_by(span.start)
   claim identical(@spans, old @spans + [old span])
+  claim every second: Int {
+    if (old span).covers(second) {
+      identical(@held_at(second), some(old span.value))
+    } else {
+      identical(@held_at(second), (old self).held_at(second))
+    }
+  }
 
   @spans.push(span)
 }

@@ -1,0 +1,45 @@
+// When the line was meant to run, and what it was making.
+import ./timeline { Span, Timeline }
+
+pub data Schedule { shifts: Timeline<Text>, breaks: Timeline<Text>, runs: Timeline<Text> }
+
+// What a scheduled second is counted under. Between two runs there's no product.
+pub data Slot { shift: Text, product: Text? }
+
+pub spec fn Schedule.is_scheduled(self, second: Int) -> Bool {
+  @shifts.held_at(second) is not none and @breaks.held_at(second) is none
+}
+
+spec fn Schedule.counts_under(self, second: Int, found: Slot?) -> Bool {
+  slot = found else return not @is_scheduled(second)
+  @is_scheduled(second)
+    and @shifts.held_at(second) == slot.shift
+    and @runs.held_at(second) == slot.product
+}
+
+// Returns the scheduled time: the shifts without their breaks, cut wherever the product changes.
+pub fn Schedule.periods(self) -> Timeline<Slot> {
+  claim every second: Int { @counts_under(second, result.held_at(second)) }
+
+  var periods = Timeline<Slot>()
+  first = @shifts.spans.first() else return periods
+  last = @shifts.spans[@shifts.spans.size - 1]
+  var start = first.start
+  while start < last.end {
+    invariant periods.ends_by(start)
+    invariant every second: Int {
+      if second < start { @counts_under(second, periods.held_at(second)) }
+    }
+
+    var end = @shifts.steady_until(start, last.end)
+    end = @breaks.steady_until(start, end)
+    end = @runs.steady_until(start, end)
+    if @shifts.at(start) is some(shift) and @breaks.at(start) is none {
+      periods.push(Span { start, end, value: Slot { shift, product: @runs.at(start) } })
+    }
+
+    start = end
+  }
+
+  periods
+}

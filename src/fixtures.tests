@@ -1,4 +1,5 @@
 // Helpers that let a test draw its input, with one item for each second from 0.
+import ./states { History, State }
 import ./timeline { Span, Timeline }
 
 // Joins equal neighbors into one span, and leaves a gap for each none.
@@ -21,4 +22,18 @@ pub fn named(picture: Str) -> Timeline<Text> {
 
 fn name_of(letter: Char) -> Text? {
   if letter == ' ' { none } else { "{letter}" }
+}
+
+table drawn_state(mark: Char) -> State? {
+  '#'  => :working
+  '.'  => :waiting
+  '>'  => :blocked
+  '!'  => :down
+  'c'  => :changeover
+  '?'  => :unlogged
+  else => none
+}
+
+pub fn history(picture: Str) -> History {
+  timeline_of<State>(picture.char_list().map(mark => drawn_state(mark)))
 }

@@ -4,6 +4,7 @@ import ./states { State }
 // The weight of the active slices that lead up to this position without a gap.
 pub spec fn weight_before(weights: [Int], states: [State], index: Int) -> Int {
   decreases index
+  claim if weights.all(weight => weight >= 0) { result >= 0 }
 
   if not 0 < index <= min(weights.size, states.size) or not states[index - 1].is_active { return 0 }
   weight_before(weights, states, index - 1) + weights[index - 1]
@@ -12,6 +13,7 @@ pub spec fn weight_before(weights: [Int], states: [State], index: Int) -> Int {
 // The weight of the active slices that go on from this position without a gap.
 pub spec fn weight_from(weights: [Int], states: [State], index: Int) -> Int {
   decreases states.size - index
+  claim if weights.all(weight => weight >= 0) { result >= 0 }
 
   if not 0 <= index < min(weights.size, states.size) or not states[index].is_active { return 0 }
   weights[index] + weight_from(weights, states, index + 1)

@@ -1,4 +1,6 @@
 // Helpers that let a test draw its input, with one item for each second from 0.
+import ./analysis { Analysis, analyze }
+import ./schedule { Schedule }
 import ./states { History, State }
 import ./timeline { Span, Timeline }
 
@@ -36,4 +38,9 @@ table drawn_state(mark: Char) -> State? {
 
 pub fn history(picture: Str) -> History {
   timeline_of<State>(picture.char_list().map(mark => drawn_state(mark)))
+}
+
+pub fn analysis_of(shifts: Str, breaks: Str, runs: Str, stations: [Str]) -> Analysis {
+  schedule = Schedule { shifts: named(shifts), breaks: named(breaks), runs: named(runs) }
+  analyze(schedule, stations.map(picture => history(picture)))
 }

@@ -10,7 +10,7 @@ pub spec fn Schedule.is_scheduled(self, second: Int) -> Bool {
   @shifts.held_at(second) is not none and @breaks.held_at(second) is none
 }
 
-spec fn Schedule.counts_under(self, second: Int, found: Slot?) -> Bool {
+pub spec fn Schedule.counts_under(self, second: Int, found: Slot?) -> Bool {
   slot = found else return not @is_scheduled(second)
   @is_scheduled(second)
     and @shifts.held_at(second) == slot.shift

@@ -1,0 +1,27 @@
+import ./fixtures { analysis_of }
+
+// Returns the first station's role in each slice.
+fn first_roles(shifts: Str, breaks: Str, stations: [Str]) -> List<Role> {
+  analysis_of(shifts, breaks, "", stations).roles[0]
+}
+
+test "a stretch goes on after a break, whatever was logged in it" {
+  expect first_roles("dddddd", "  bb", ["##..##", "#####."]) == [:sole, :sole, :sole]
+}
+
+test "a break doesn't make a stretch longer" {
+  expect first_roles("dddddddd", "   bbbbb", ["###.....", ".#######"]) == [:sole, :sole]
+}
+
+test "the clock stops between shifts as it does in a break" {
+  expect first_roles("dd    ee", "", ["##????##", "#######."]) == [:sole, :sole, :sole]
+}
+
+test "a change of shift or product doesn't end a stretch" {
+  analysis = analysis_of("ddddee", "", "ppppqq", ["#####>", "....##"])
+  expect analysis.roles[0] == [:sole, :shifting, :bystander]
+}
+
+test "unlogged time ends a stretch" {
+  expect first_roles("ddddd", "", ["## ##", "###.."]) == [:bystander, :bystander, :sole]
+}

@@ -1,4 +1,6 @@
 // Helpers that let a test draw its input, with one item for each second from 0.
+import tzdata
+import zone
 import ./analysis { Analysis, analyze }
 import ./schedule { Schedule }
 import ./states { History, State }
@@ -44,3 +46,5 @@ pub fn analysis_of(shifts: Str, breaks: Str, runs: Str, stations: [Str]) -> Anal
   schedule = Schedule { shifts: named(shifts), breaks: named(breaks), runs: named(runs) }
   analyze(schedule, stations.map(picture => history(picture)))
 }
+
+pub fn denmark() -> zone.Zone { tzdata.load("Europe/Copenhagen") else panic("it's built in") }

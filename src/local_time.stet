@@ -1,0 +1,43 @@
+// Reads and writes times as the factory's clocks show them.
+import zone { Zone }
+import ./timeline { Second }
+
+pub table TimeProblem | message: Str {
+  unreadable          | "isn't a date and time like 2027-01-04 06:00:00"
+  ambiguous           | "came twice as the clocks went back, so it needs its UTC offset, such as +01:00"
+  skipped             | "was skipped as the clocks went forward"
+}
+
+// Danish spreadsheets put the day first.
+const day_first_patterns: List<Text> = [
+  "%d-%m-%Y %H:%M:%S%.f",
+  "%d-%m-%Y %H:%M",
+  "%d.%m.%Y %H.%M.%S",
+  "%d.%m.%Y %H.%M",
+]
+
+fn parse_written(text: Str) -> zone.ParsedTime? {
+  // A date alone is refused, since an end could mean either of that day's midnights.
+  if text.has(':') and zone.parse_iso8601(text) is some(written) { return written }
+  for pattern in day_first_patterns {
+    if zone.parse(pattern, text) is some(written) { return written }
+  }
+
+  none
+}
+
+pub fn parse(text: Str, local: Zone) -> Moment {
+  written = parse_written(text) else fail TimeProblem.unreadable
+  match written.moment_in(local) {
+    :unique(moment) => moment
+    :ambiguous(_, _) => fail TimeProblem.ambiguous
+    :skipped(_, _) => fail TimeProblem.skipped
+  }
+}
+
+// Times are rounded, and never lengths, so that the lengths still add up.
+pub fn second_of(moment: Moment) -> Second { moment.micros().floor_div(1_000_000) }
+
+pub fn format(second: Second, local: Zone) -> Text {
+  local.format("%F %T%:z", Moment.from_seconds(second))
+}

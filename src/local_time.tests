@@ -1,0 +1,38 @@
+import ./fixtures { denmark }
+
+fn second_at(text: Str) -> Second { second_of(parse(text, denmark())) }
+
+test "each way of writing a time gives the same second" {
+  text = each(
+    "2027-01-04 06:00:00",
+    "2027-01-04 06:00",
+    "2027-01-04T06:00:00.999",
+    "2027-01-04T05:00:00Z",
+    "04-01-2027 06:00:00",
+    "04-01-2027 06:00",
+    "04.01.2027 06.00.00",
+    "04.01.2027 06.00",
+  )
+  expect format(second_at(text), denmark()) == "2027-01-04 06:00:00+01:00"
+}
+
+test "anything less than a whole date and time is refused" {
+  text = each("", "06:00", "2027-01-04", "2027-02-30 06:00", "01/04/2027 06:00")
+  expect second_at(text) fails :unreadable
+}
+
+test "a night shift is an hour shorter in spring, and an hour longer in autumn" {
+  expect second_at("2027-03-28 06:00") - second_at("2027-03-27 22:00") == 7 * 3600
+  expect second_at("2027-10-31 06:00") - second_at("2027-10-30 22:00") == 9 * 3600
+}
+
+test "a time that the clocks skip or repeat isn't guessed at" {
+  expect second_at("2027-03-28 02:30") fails :skipped
+  expect second_at("2027-10-31 02:30") fails :ambiguous
+  expect second_at("2027-10-31 02:30+01:00") - second_at("2027-10-31 02:30+02:00") == 3600
+}
+
+test "the earliest and latest times can be written out" {
+  text = each("0000-01-01 00:00", "0000-01-01 00:00+23:00", "9999-12-31 23:59:59-23:00")
+  expect not format(second_at(text), denmark()).is_empty()
+}

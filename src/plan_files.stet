@@ -1,0 +1,52 @@
+// Reads the line's order, and the shifts, breaks and product runs.
+import unicode
+import zone { Zone }
+import ./local_time { second_of }
+import ./schedule { Schedule }
+import ./sheet { Sheet }
+import ./timeline { Span, Timeline }
+
+// Returns the stations' names, from the first on the line to the last.
+pub fn read_line(sheet: Sheet) -> List<Text> {
+  var stations = List<Text>(), seen = Set<Text>()
+  sheet.each_row(["station"], row => {
+    name = row.cell("station")
+    if not seen.add(unicode.name_key(name)) { fail row.error("\"{name}\" is listed twice") }
+    stations.push(name)
+  })
+
+  if stations.is_empty() { fail sheet.error(1, "there are no stations") }
+  stations
+}
+
+fn read_spans(sheet: Sheet, name_column: Str, local: Zone) -> Timeline<Text> {
+  var rows = List<(Int, Span<Text>)>(), spellings = Map<Text, Text>()
+  sheet.each_row([name_column, "start", "end"], row => {
+    written = row.cell(name_column)
+    start = second_of(row.time("start", local))
+    end = second_of(row.time("end", local))
+    if end <= start { fail row.error("the end isn't after the start") }
+    name = spellings.get_or_insert(unicode.name_key(written), written)
+    rows.push((row.line(), Span { start, end, value: name }))
+  })
+
+  rows.sort_by_int(((_, span)) => span.start)
+  var spans = Timeline<Text>()
+  for index, (line, span) in rows {
+    if not spans.ends_by(span.start) {
+      fail sheet.error(line, "this overlaps line {rows[index - 1].0}")
+    }
+
+    spans.push(span)
+  }
+
+  spans
+}
+
+pub fn read_schedule(shifts: Sheet, breaks: Sheet, runs: Sheet, local: Zone) -> Schedule {
+  Schedule {
+    shifts: read_spans(shifts, "shift", local),
+    breaks: read_spans(breaks, "break", local),
+    runs: read_spans(runs, "product", local),
+  }
+}

@@ -1,0 +1,48 @@
+import ./fixtures { denmark }
+
+fn shifts_in(text: Str) -> Text {
+  shifts = read_spans(Sheet { name: "f", text }, "shift", denmark()) catch e { return e.message() }
+  shifts.spans.map(span => "{span.value} {span.seconds()}").join(", ")
+}
+
+fn stations_in(text: Str) -> Text {
+  read_line(Sheet { name: "f", text }).join(", ") catch e { e.message() }
+}
+
+const header: Str = "shift,start,end\n"
+const day: Str = "Day,2027-01-04 06:00,2027-01-04 14:00\n"
+
+test "stations keep their order" {
+  expect stations_in("station\nSvejsning\n Måling \n") == "Svejsning, Måling"
+}
+
+test "a line needs stations, each with its own name" {
+  expect stations_in("station\n") == "f, line 1: there are no stations"
+  expect stations_in("station\nMåling\nMÅLING\n") == `f, line 3: "MÅLING" is listed twice`
+}
+
+test "a file from a Danish spreadsheet is read" {
+  text = "\u{feff}Start;End;Note;Shift\r\n04-01-2027 06:00;04-01-2027 07:00;a, b;Dag\r\n;;;\r\n"
+  expect shifts_in(text) == "Dag 3600"
+}
+
+test "rows may come in any order, and a name keeps its first spelling" {
+  expect shifts_in("{header}{day}DAY,2027-01-04 05:00,2027-01-04 06:00") == "Day 3600, Day 28800"
+}
+
+test "rows that overlap are refused" {
+  expect shifts_in("{header}Late,2027-01-04 13:59:59,2027-01-04 22:00\n{day}")
+    == "f, line 2: this overlaps line 3"
+}
+
+test "a mistake is reported with its line" {
+  expect shifts_in("") == `f, line 1: the header has no column "shift"`
+  expect shifts_in("shift,start\n") == `f, line 1: the header has no column "end"`
+  expect shifts_in("{header}{day}Night,2027-01-04 22:00,2027-01-04 06:00")
+    == "f, line 3: the end isn't after the start"
+  expect shifts_in("{header},2027-01-04 06:00,2027-01-04 14:00") == "f, line 2: the shift is empty"
+  expect shifts_in("{header}Day,06:00,14:00")
+    == `f, line 2: "06:00" isn't a date and time like 2027-01-04 06:00:00`
+  expect shifts_in("{header}{day}Day,06:00")
+    == "f, line 3: a row has a different number of cells than the header"
+}

@@ -1,0 +1,50 @@
+// Reads the rows of a CSV file, and words what's wrong with one.
+import csv
+import unicode
+import zone { Zone }
+import ./local_time
+
+pub data Sheet { name: Text, text: Text }
+
+pub data InputError { file: Text, line: Int, problem: Text }
+
+pub fn InputError.message(self) -> Text { "{@file}, line {@line}: {@problem}" }
+
+pub fn Sheet.error(self, line: Int, problem: Str) -> InputError {
+  InputError { file: @name, line, problem }
+}
+
+pub type Row { sheet: read Sheet, reader: read csv.Reader }
+
+pub fn Row.line(self) -> Int { @reader.line }
+
+pub fn Row.error(self, problem: Str) -> InputError { @sheet.error(@line(), problem) }
+
+// Returns a cell without the spaces around it. No cell may be empty.
+pub fn Row.cell(self, column: Str) -> Str {
+  cell = unicode.trim(@reader.get(column) else panic("each_row was given this column"))
+  if cell.is_empty() { fail @error("the {column} is empty") }
+  cell
+}
+
+pub fn Row.time(self, column: Str, local: Zone) -> Moment {
+  cell = @cell(column)
+  local_time.parse(cell, local) catch problem { fail @error("\"{cell}\" {problem.message}") }
+}
+
+// The header has to have these columns, in any order. Other columns and blank rows are passed over.
+pub fn Sheet.each_row(self, columns: [Str], handle: fn(Row) fails InputError) {
+  @read_rows(columns, handle) catch csv.ParseError(e) { fail @error(e.line, "{e.kind.message()}") }
+}
+
+fn Sheet.read_rows(self, columns: [Str], handle: fn(Row) fails InputError) {
+  var reader = csv.named_reader(@text, csv.guess_separator(@text))
+  reader.rename_columns(name => name.trim().lower_ascii())
+  for column in columns {
+    if not reader.names.has(column) { fail @error(1, "the header has no column \"{column}\"") }
+  }
+
+  while reader.next() {
+    if not reader.row.all(cell => cell.is_blank()) { handle(Row { sheet: self, reader }) }
+  }
+}

@@ -10,6 +10,20 @@ pub data InputError { file: Text, line: Int, problem: Text }
 
 pub fn InputError.message(self) -> Text { "{@file}, line {@line}: {@problem}" }
 
+pub fn Sheet.decode(name: Str, contents: [u8]) -> Sheet {
+  text = contents.utf8() else {
+    index = contents.split('\n').list().find_where(line => line.utf8() is none)
+      else panic("one of the lines is at fault")
+    fail InputError {
+      file: name,
+      line: index + 1,
+      problem: "this isn't UTF-8, so save the file as CSV UTF-8",
+    }
+  }
+
+  Sheet { name, text }
+}
+
 pub fn Sheet.error(self, line: Int, problem: Str) -> InputError {
   InputError { file: @name, line, problem }
 }

@@ -1,0 +1,4 @@
+station
+Load
+Weld
+Pack

@@ -9,10 +9,12 @@ import ./sheet { InputError, Sheet }
 // Shows which station limits a line's output, for each product and shift.
 data Options {
   folder: cli.File,  // has line.csv, shifts.csv, breaks.csv, runs.csv and states.csv
+  format: report.Format = :text,  // what to print
+  semicolons: Bool,  // separate CSV output with semicolons, as Danish Excel expects
   zone: Text = "Europe/Copenhagen",  // the time zone of the factory's clocks
 }
 
-Options is cli.Cli { folder as "FOLDER" }
+Options is cli.Cli { folder as "FOLDER", format as "--format" }
 
 const bad_data: u8 = 1
 const unreadable_file: u8 = 2
@@ -38,7 +40,13 @@ fn main() -> u8 {
   options = cli.read<Options>("bottleneck") catch e { return cli.report(e) }
   local = tzdata.load(options.zone)
     else return cli.report(cli.invalid("bottleneck", "--zone needs a name like Europe/Copenhagen"))
-  output = report.make(read_sheets(options.folder.path()), local) catch e {
+  settings = report.Settings {
+    local,
+    format: options.format,
+    separator: if options.semicolons { ';' } else { ',' },
+  }
+
+  output = report.make(read_sheets(options.folder.path()), settings) catch e {
     return match e {
       InputError(mistake) => stop(bad_data, mistake.message())
       io.Error(reason) => stop(unreadable_file, "{reason}")

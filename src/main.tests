@@ -33,6 +33,17 @@ test "the example gives its report" with scenarios {
   })
 }
 
+test "the totals can be printed as CSV, in seconds" with scenarios {
+  with_example(() => {
+    output = run_command("in --format csv").stdout
+    rows = output.lines()
+    expect rows.size == 1 + 8 * 3
+    expect output.starts_with("\u{feff}scope,product,shift,station,scheduled,bottleneck,")
+    expect rows[2] == "all,,,Weld,6600,4800,3960,840,0,4800,120,1080,360,240,0,1800,1200"
+    expect run_command("in --format csv --semicolons").stdout == output.replace(",", ";")
+  })
+}
+
 test "a mistake in a file exits with 1, and prints no report" with scenarios {
   with_example(() => {
     write_file("in/shifts.csv", "shift,start,end\n")

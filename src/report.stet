@@ -1,6 +1,8 @@
 // Goes from the five files' contents to the finished report, without using any ports.
+import csv
 import zone { Zone }
 import ./analysis { analyze }
+import ./csv_report
 import ./plan_files
 import ./sections { sections_of }
 import ./sheet { Sheet }
@@ -10,11 +12,18 @@ import ./text_report
 
 pub data Sheets { line: Sheet, shifts: Sheet, breaks: Sheet, runs: Sheet, states: Sheet }
 
-pub fn make(sheets: Sheets, local: Zone) -> Text {
+pub type Format = text | csv
+
+pub data Settings { local: Zone, format: Format = :text, separator: csv.Separator = ',' }
+
+pub fn make(sheets: Sheets, settings: Settings) -> Text {
   stations = plan_files.read_line(sheets.line)
-  schedule = plan_files.read_schedule(sheets.shifts, sheets.breaks, sheets.runs, local)
-  logs = state_log.read_changes(sheets.states, stations, local)
+  schedule = plan_files.read_schedule(sheets.shifts, sheets.breaks, sheets.runs, settings.local)
+  logs = state_log.read_changes(sheets.states, stations, settings.local)
   analysis = analyze(schedule, logs.map(changes => history_of(changes)))
   if analysis.periods.spans.is_empty() { fail sheets.shifts.error(1, "no time is scheduled") }
-  text_report.render(sections_of(analysis), stations)
+  match settings.format {
+    :text => text_report.render(sections_of(analysis), stations)
+    :csv => csv_report.totals(sections_of(analysis), stations, settings.separator)
+  }
 }

@@ -1,7 +1,11 @@
 Shifting bottleneck report. Times are minutes:seconds.
+One more arm should help most at Weld.
 
 == All products and shifts ==
+Main bottleneck: Weld.
+For 10:00 of its time as the bottleneck, it was down or being changed over.
 Scheduled 110:00, of which 0:00 had no bottleneck.
+For 3:00, at least one station was unlogged and couldn't be compared.
 
 Station  Rank  Bottleneck  Share   Sole  Shifting  Runner-up
 Weld        1       80:00  72.7%  66:00     14:00       0:00
@@ -14,6 +18,8 @@ Weld       80:00     2:00    18:00  6:00        4:00      0:00  |  30:00    20:0
 Pack       61:30    48:30     0:00  0:00        0:00      0:00  |  48:30    48:30
 
 == Product Hinge, all shifts ==
+Main bottleneck: Weld.
+For 6:00 of its time as the bottleneck, it was down or being changed over.
 Scheduled 70:00, of which 0:00 had no bottleneck.
 
 Station  Rank  Bottleneck  Share   Sole  Shifting  Runner-up
@@ -27,7 +33,9 @@ Weld       62:00     2:00     0:00  6:00        0:00      0:00  |   8:00     2:0
 Pack       27:30    42:30     0:00  0:00        0:00      0:00  |  42:30    42:30
 
 == Product Bracket, all shifts ==
+Main bottleneck: Pack.
 Scheduled 40:00, of which 0:00 had no bottleneck.
+For 3:00, at least one station was unlogged and couldn't be compared.
 
 Station  Rank  Bottleneck  Share   Sole  Shifting  Runner-up
 Pack        1       28:00  70.0%  28:00      0:00       6:00
@@ -40,6 +48,8 @@ Weld       18:00     0:00    18:00  0:00        4:00      0:00  |  22:00    18:0
 Pack       34:00     6:00     0:00  0:00        0:00      0:00  |   6:00     6:00
 
 == All products, shift Day ==
+Main bottleneck: Weld.
+For 6:00 of its time as the bottleneck, it was down or being changed over.
 Scheduled 50:00, of which 0:00 had no bottleneck.
 
 Station  Rank  Bottleneck  Share   Sole  Shifting  Runner-up
@@ -53,7 +63,10 @@ Weld       42:00     2:00     0:00  6:00        0:00      0:00  |   8:00     2:0
 Pack       17:30    32:30     0:00  0:00        0:00      0:00  |  32:30    32:30
 
 == All products, shift Evening ==
+Main bottleneck: Weld, though the unlogged time could hide another.
+For 4:00 of its time as the bottleneck, it was down or being changed over.
 Scheduled 60:00, of which 0:00 had no bottleneck.
+For 3:00, at least one station was unlogged and couldn't be compared.
 
 Station  Rank  Bottleneck  Share   Sole  Shifting  Runner-up
 Weld        1       32:00  53.3%  26:00      6:00       0:00
@@ -66,6 +79,8 @@ Weld       38:00     0:00    18:00  0:00        4:00      0:00  |  22:00    18:0
 Pack       44:00    16:00     0:00  0:00        0:00      0:00  |  16:00    16:00
 
 == Product Hinge, shift Day ==
+Main bottleneck: Weld.
+For 6:00 of its time as the bottleneck, it was down or being changed over.
 Scheduled 50:00, of which 0:00 had no bottleneck.
 
 Station  Rank  Bottleneck  Share   Sole  Shifting  Runner-up
@@ -79,6 +94,7 @@ Weld       42:00     2:00     0:00  6:00        0:00      0:00  |   8:00     2:0
 Pack       17:30    32:30     0:00  0:00        0:00      0:00  |  32:30    32:30
 
 == Product Hinge, shift Evening ==
+Main bottleneck: Weld.
 Scheduled 20:00, of which 0:00 had no bottleneck.
 
 Station  Rank  Bottleneck   Share   Sole  Shifting  Runner-up
@@ -92,7 +108,9 @@ Weld       20:00     0:00     0:00  0:00        0:00      0:00  |   0:00     0:0
 Pack       10:00    10:00     0:00  0:00        0:00      0:00  |  10:00    10:00
 
 == Product Bracket, shift Evening ==
+Main bottleneck: Pack.
 Scheduled 40:00, of which 0:00 had no bottleneck.
+For 3:00, at least one station was unlogged and couldn't be compared.
 
 Station  Rank  Bottleneck  Share   Sole  Shifting  Runner-up
 Pack        1       28:00  70.0%  28:00      0:00       6:00

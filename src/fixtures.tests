@@ -4,6 +4,7 @@ import zone
 import ./analysis { Analysis, analyze }
 import ./schedule { Schedule }
 import ./states { History, State }
+import ./summary { Summary, summarize }
 import ./timeline { Span, Timeline }
 
 // Joins equal neighbors into one span, and leaves a gap for each none.
@@ -48,3 +49,8 @@ pub fn analysis_of(shifts: Str, breaks: Str, runs: Str, stations: [Str]) -> Anal
 }
 
 pub fn denmark() -> zone.Zone { tzdata.load("Europe/Copenhagen") else panic("it's built in") }
+
+pub fn summary_of(shifts: Str, breaks: Str, stations: [Str]) -> Summary {
+  analysis = analysis_of(shifts, breaks, "", stations)
+  summarize(analysis, List.filled_by(analysis.slices.spans.size, slice => Size(slice)))
+}

@@ -1,9 +1,4 @@
-import ./fixtures { analysis_of }
-
-fn summary_of(shifts: Str, breaks: Str, stations: [Str]) -> Summary {
-  analysis = analysis_of(shifts, breaks, "", stations)
-  summarize(analysis, List.filled_by(analysis.slices.spans.size, slice => Size(slice)))
-}
+import ./fixtures { summary_of }
 
 test "each state is counted, and the break is left out" {
   summary = summary_of("dddddddddddd", "          b", ["###..>!!c?!"])

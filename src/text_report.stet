@@ -3,11 +3,12 @@ import printf
 import unicode
 import ./sections { Scope, Section }
 import ./summary { Summary }
+import ./verdict { verdict_of }
 
 // Writes minutes and seconds, as in 450:05, so that nothing is rounded and the columns add up.
 pub fn minutes(seconds: Int) -> Text { "{seconds / 60}:{(seconds % 60).zero_pad(2)}" }
 
-pub fn percent(seconds: Int, whole: Int) -> Text {
+fn percent(seconds: Int, whole: Int) -> Text {
   tenths = seconds.mul_div(1000, whole, :half_up) else panic("a section has scheduled time")
   "{tenths / 10}.{tenths % 10}%"
 }
@@ -77,22 +78,63 @@ fn states_table(summary: Summary, stations: [Text]) -> Text {
   station_table(rows)
 }
 
-fn section_text(section: Section, stations: [Text]) -> Text {
-  summary = section.summary
-  """
-    == {printf.replace_control_chars(title(section.scope))} ==
-    Scheduled {minutes(summary.scheduled)}, of which {minutes(summary.no_bottleneck)} had no bottleneck.
-
-    {ranking_table(summary, stations)}
-    {states_table(summary, stations)}
-    """
+fn names_of(chosen: [Int], stations: [Text]) -> Text {
+  chosen.map(station => stations[station]).join(" and ")
 }
 
+fn advice(summary: Summary, stations: [Text]) -> Text {
+  match verdict_of(summary) {
+    :nobody => "The log doesn't show where one more arm would help."
+    :tie(tied) =>
+      "{names_of(tied, stations)} tie, so one more arm at just one of them may help little."
+    :clear(station) => "One more arm should help most at {stations[station]}."
+    :doubtful(station) =>
+      "{stations[station]} leads, but too much is unlogged to be sure that an arm belongs there."
+  }
+}
+
+fn findings(summary: Summary, stations: [Text]) -> List<Text> {
+  found = verdict_of(summary)
+  limit = match found {
+    :nobody => "none, as no station was logged as active"
+    :tie(tied) => "{names_of(tied, stations)}, in a tie"
+    :clear(station) => "{stations[station]}"
+    :doubtful(station) => "{stations[station]}, though the unlogged time could hide another"
+  }
+
+  var lines: List<Text> = ["Main bottleneck: {limit}."]
+  if found is :clear(station) | :doubtful(station) and summary.tallies[station].stopped > 0 {
+    stopped = minutes(summary.tallies[station].stopped)
+    lines.push("For {stopped} of its time as the bottleneck, it was down or being changed over.")
+  }
+
+  no_bottleneck = minutes(summary.no_bottleneck)
+  lines.push("Scheduled {minutes(summary.scheduled)}, of which {no_bottleneck} had no bottleneck.")
+  if summary.partly_unlogged > 0 {
+    unlogged = minutes(summary.partly_unlogged)
+    lines.push("For {unlogged}, at least one station was unlogged and couldn't be compared.")
+  }
+
+  lines
+}
+
+// Names come from the files, so they may have control characters.
+fn printable(lines: [Text]) -> Text {
+  lines.map(line => "{printf.replace_control_chars(line)}\n").join("")
+}
+
+fn section_text(section: Section, stations: [Text]) -> Text {
+  summary = section.summary
+  heading = printable(["== {title(section.scope)} =="] + findings(summary, stations))
+  "{heading}\n{ranking_table(summary, stations)}\n{states_table(summary, stations)}"
+}
+
+// The first section has to be the one that covers everything.
 pub fn render(sections: [Section], stations: [Text]) -> Text {
-  var text = "Shifting bottleneck report. Times are minutes:seconds.\n"
+  var text = printable([
+    "Shifting bottleneck report. Times are minutes:seconds.",
+    advice(sections[0].summary, stations),
+  ])
   for section in sections { text.add("\n{section_text(section, stations)}") }
   text
 }
-
-expect minutes(27_005) == "450:05"
-expect percent(2, 3) == "66.7%"

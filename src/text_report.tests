@@ -1,0 +1,24 @@
+import ./fixtures { analysis_of }
+import ./sections { sections_of }
+
+fn report_on(stations: [Str], names: [Text]) -> Text {
+  render(sections_of(analysis_of("dddd", "", "", stations)), names)
+}
+
+fn advice_on(stations: [Str]) -> Text { report_on(stations, ["Load", "Weld"]).lines()[1] }
+
+test "the advice says no more than the log shows" {
+  expect advice_on(["#>>>", ".###"]) == "One more arm should help most at Weld."
+  expect advice_on(["    ", "####"])
+    == "Weld leads, but too much is unlogged to be sure that an arm belongs there."
+  expect advice_on(["####", "####"])
+    == "Load and Weld tie, so one more arm at just one of them may help little."
+  expect advice_on(["....", "...."]) == "The log doesn't show where one more arm would help."
+}
+
+test "a name can't send control characters to the terminal" {
+  expect not report_on(["####"], ["a\u{1b}[2J"]).contains("\u{1b}")
+}
+
+expect minutes(27_005) == "450:05"
+expect percent(2, 3) == "66.7%"

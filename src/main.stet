@@ -1,23 +1,32 @@
 // The command line, the files and the exit codes.
 import cli
+import csv
 import io
 import system
 import tzdata
+import ./local_time
 import ./report { Sheets }
 import ./sheet { InputError, Sheet }
+import ./silences { Trust }
+
+type Silence = Duration where it >= 1s, "has to be at least 1s"
 
 // Shows which station limits a line's output, for each product and shift.
 data Options {
   folder: cli.File,  // has line.csv, shifts.csv, breaks.csv, runs.csv and states.csv
   format: report.Format = :text,  // what to print
   semicolons: Bool,  // separate CSV output with semicolons, as Danish Excel expects
+  logged_until: Text?,  // each station kept its last state until this time
+  max_silence: Silence?,  // treat a longer gap between a station's rows as unlogged
   zone: Text = "Europe/Copenhagen",  // the time zone of the factory's clocks
 }
 
-Options is cli.Cli { folder as "FOLDER", format as "--format" }
+Options is cli.Cli {
+  folder as "FOLDER", format as "--format", logged_until as "--logged-until TIME"
+}
 
 const bad_data: u8 = 1
-const unreadable_file: u8 = 2
+const cannot_start: u8 = 2
 const lost_output: u8 = 3
 
 fn read_sheet(folder: Path, name: Str) -> Sheet { Sheet.decode(name, io.read("{folder}/{name}")) }
@@ -36,24 +45,39 @@ fn stop(exit_code: u8, message: Str) -> u8 {
   io.report(exit_code, "bottleneck: {system.unquoted_line(message)}")
 }
 
-fn main() -> u8 {
-  options = cli.read<Options>("bottleneck") catch e { return cli.report(e) }
+type BadOption { message: Text }
+
+fn settings_of(options: Options) -> report.Settings {
   local = tzdata.load(options.zone)
-    else return cli.report(cli.invalid("bottleneck", "--zone needs a name like Europe/Copenhagen"))
-  settings = report.Settings {
-    local,
-    format: options.format,
-    separator: if options.semicolons { ';' } else { ',' },
+    else fail BadOption { message: "--zone needs a name like Europe/Copenhagen" }
+  var trust = Trust { max_silence: options.max_silence?.seconds() }
+  if options.logged_until is some(written) {
+    moment = local_time.parse(written, local) catch problem {
+      fail BadOption { message: "--logged-until {problem.message}" }
+    }
+
+    trust.logged_until = local_time.second_of(moment)
   }
 
-  output = report.make(read_sheets(options.folder.path()), settings) catch e {
+  separator: csv.Separator = if options.semicolons { ';' } else { ',' }
+  report.Settings { local, trust, format: options.format, separator }
+}
+
+fn main() -> u8 {
+  options = cli.read<Options>("bottleneck") catch e { return cli.report(e) }
+  settings = settings_of(options) catch e { return stop(cannot_start, e.message) }
+  made = report.make(read_sheets(options.folder.path()), settings) catch e {
     return match e {
       InputError(mistake) => stop(bad_data, mistake.message())
-      io.Error(reason) => stop(unreadable_file, "{reason}")
+      io.Error(reason) => stop(cannot_start, "{reason}")
     }
   }
 
-  io.with_stdout(add => add(output)) catch e { return stop(lost_output, "output was lost: {e}") }
+  for warning in made.warnings {
+    Log.line("bottleneck: warning: {system.unquoted_line(warning)}")
+  }
+
+  io.with_stdout(add => add(made.text)) catch e { return stop(lost_output, "output was lost: {e}") }
 
   0
 }

@@ -72,6 +72,25 @@ test "a time with no offset is in the chosen zone" with scenarios {
   })
 }
 
+test "silences are warned of, and the options settle them" with scenarios {
+  with_example(() => {
+    write_file("in/line.csv", "station\nWeld\n")
+    write_file("in/states.csv", "time,station,state\n2027-01-04 13:00,Weld,working\n")
+    warning = "Weld's last row is at 2027-01-04 13:00:00+01:00, so the 110:00 scheduled after it "
+      + "is unlogged. If it kept its state, use --logged-until.\n"
+    plain = run_command("in")
+    expect plain.exit_code == 0 and plain.stderr == "bottleneck: warning: {warning}"
+    expect plain.stdout.contains(warning) and plain.stdout.contains("which 110:00 had no")
+
+    vouched = "in --logged-until 2027-01-04T14:50"
+    expect run_command("{vouched} --max-silence 110m").stdout.contains("which 10:00 had no")
+    expect run_command("{vouched} --max-silence 109m").stdout.contains("which 110:00 had no")
+    expect run_command("in --logged-until 14:50")
+      == refusal(2, "--logged-until isn't a date and time like 2027-01-04 06:00:00")
+    expect run_command("in --max-silence 0s").exit_code == 2
+  })
+}
+
 test "a reader that goes away ends the tool with 141" with scenarios {
   with_example(() => {
     process = start_command("in")

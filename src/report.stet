@@ -6,6 +6,7 @@ import ./csv_report
 import ./plan_files
 import ./sections { sections_of }
 import ./sheet { Sheet }
+import ./silences { Trust }
 import ./state_log
 import ./states { history_of }
 import ./text_report
@@ -14,16 +15,33 @@ pub data Sheets { line: Sheet, shifts: Sheet, breaks: Sheet, runs: Sheet, states
 
 pub type Format = text | csv
 
-pub data Settings { local: Zone, format: Format = :text, separator: csv.Separator = ',' }
+pub data Settings {
+  local: Zone,
+  trust: Trust = Trust {},
+  format: Format = :text,
+  separator: csv.Separator = ',',
+}
 
-pub fn make(sheets: Sheets, settings: Settings) -> Text {
+pub data Report { text: Text, warnings: List<Text> }
+
+pub fn make(sheets: Sheets, settings: Settings) -> Report {
   stations = plan_files.read_line(sheets.line)
   schedule = plan_files.read_schedule(sheets.shifts, sheets.breaks, sheets.runs, settings.local)
-  logs = state_log.read_changes(sheets.states, stations, settings.local)
+  var logs = state_log.read_changes(sheets.states, stations, settings.local)
+  for edit changes in logs { settings.trust.apply(edit changes) }
+
   analysis = analyze(schedule, logs.map(changes => history_of(changes)))
   if analysis.periods.spans.is_empty() { fail sheets.shifts.error(1, "no time is scheduled") }
-  match settings.format {
-    :text => text_report.render(sections_of(analysis), stations)
+
+  var warnings = List<Text>()
+  for station, name in stations {
+    warnings.append(settings.trust.warnings(name, logs[station], analysis.periods, settings.local))
+  }
+
+  text = match settings.format {
+    :text => text_report.render(sections_of(analysis), stations, warnings)
     :csv => csv_report.totals(sections_of(analysis), stations, settings.separator)
   }
+
+  Report { text, warnings }
 }

@@ -136,7 +136,7 @@ fn expect_model(ticks: [Tick]) {
     return
   }
 
-  output = make(sheets_of(ticks), settings)
+  output = make(sheets_of(ticks), settings).text
   expect output.lines()[1..].sorted().join("\n") == expected.sorted().join("\n")
 }
 

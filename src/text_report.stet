@@ -1,12 +1,10 @@
 // Lays the sections out for a person to read.
 import printf
 import unicode
+import ./local_time { minutes }
 import ./sections { Scope, Section }
 import ./summary { Summary }
 import ./verdict { verdict_of }
-
-// Writes minutes and seconds, as in 450:05, so that nothing is rounded and the columns add up.
-pub fn minutes(seconds: Int) -> Text { "{seconds / 60}:{(seconds % 60).zero_pad(2)}" }
 
 fn percent(seconds: Int, whole: Int) -> Text {
   tenths = seconds.mul_div(1000, whole, :half_up) else panic("a section has scheduled time")
@@ -130,11 +128,12 @@ fn section_text(section: Section, stations: [Text]) -> Text {
 }
 
 // The first section has to be the one that covers everything.
-pub fn render(sections: [Section], stations: [Text]) -> Text {
+pub fn render(sections: [Section], stations: [Text], warnings: [Text]) -> Text {
   var text = printable([
     "Shifting bottleneck report. Times are minutes:seconds.",
     advice(sections[0].summary, stations),
   ])
+  text.add(printable(warnings.map(warning => "Warning: {warning}")))
   for section in sections { text.add("\n{section_text(section, stations)}") }
   text
 }

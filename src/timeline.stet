@@ -66,3 +66,16 @@ pub fn Timeline.steady_until(self, start: Second, limit: Second) -> Second {
   span = @spans.get(@first_unfinished(start)) else return limit
   min(limit, if span.start <= start { span.end } else { span.start })
 }
+
+// Returns how many of the seconds from `start` up to `end` are in a span.
+pub fn Timeline.seconds_between(self, start: Second, end: Second) -> Int {
+  require start <= end
+
+  var seconds = 0
+  for span in @spans[@first_unfinished(start)..] {
+    if span.start >= end { break }
+    seconds += min(span.end, end) - max(span.start, start)
+  }
+
+  seconds
+}

@@ -21,3 +21,8 @@ test "each second reads back as it was drawn" (seconds: List<Bool?>) {
   drawn = timeline_of(seconds)
   for second, held in seconds { expect drawn.at(second) == held }
 }
+
+test "only the seconds in a span are counted" {
+  expect named("aaa  bbb c").seconds_between(1, 7) == 4
+  expect named("aaa  bbb c").seconds_between(3, 5) == 0
+}

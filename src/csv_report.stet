@@ -1,5 +1,8 @@
 // Writes the report's numbers for a spreadsheet, in seconds.
 import csv
+import zone { Zone }
+import ./analysis { Analysis }
+import ./local_time
 import ./sections { Scope, Section }
 
 const header: List<Text> = [
@@ -43,6 +46,49 @@ pub fn totals(sections: [Section], stations: [Text], separator: csv.Separator) -
         scope_cells(section.scope) + [stations[station]] + numbers.map(number => "{number}")
       )
     }
+  }
+
+  finish(writer)
+}
+
+fn continues_in_next(analysis: Analysis, slice: Size) -> Bool {
+  analysis.slices.spans.get(slice + 1) is some(next)
+    and next.value == analysis.slices.spans[slice].value
+    and analysis.roles.all(row => row[slice + 1] == row[slice])
+}
+
+fn names_where(stations: [Text], is_wanted: fn(Int) -> Bool) -> Text {
+  var names = List<Text>()
+  for station, name in stations {
+    if is_wanted(station) { names.push(name) }
+  }
+
+  names.join(" + ")
+}
+
+// Lists who was the bottleneck when. A row ends when a role changes, or when its period does.
+pub fn timeline(
+  analysis: Analysis,
+  stations: [Text],
+  local: Zone,
+  separator: csv.Separator,
+) -> Text {
+  var writer = csv.Writer.for_people(separator, line_ending: :lf), first = 0
+  writer.write_row(["start", "end", "seconds", "product", "shift", "bottleneck", "runner_up"])
+  for index, slice in analysis.slices.spans {
+    if continues_in_next(analysis, index) { continue }
+    start = analysis.slices.spans[first].start
+    slot = analysis.slot(slice)
+    writer.write_row([
+      local_time.format(start, local),
+      local_time.format(slice.end, local),
+      "{slice.end - start}",
+      slot.product else "",
+      slot.shift,
+      names_where(stations, station => analysis.roles[station][index].is_bottleneck),
+      names_where(stations, station => analysis.roles[station][index] is :runner_up),
+    ])
+    first = index + 1
   }
 
   finish(writer)

@@ -44,6 +44,24 @@ test "the totals can be printed as CSV, in seconds" with scenarios {
   })
 }
 
+test "the timeline shows each move of the bottleneck, and leaves out the break" with scenarios {
+  with_example(() => {
+    output = run_command("in --format timeline").stdout
+    expect output.replace("2027-01-04 ", "").replace(":00+01:00", "") == """
+      \u{feff}start,end,seconds,product,shift,bottleneck,runner_up
+      13:00,13:02,120,Hinge,Day,Load,
+      13:02,13:10,480,Hinge,Day,Weld,Load
+      13:10,13:30,1200,Hinge,Day,Weld,
+      13:40,14:00,1200,Hinge,Day,Weld,
+      14:00,14:20,1200,Hinge,Evening,Weld,
+      14:20,14:26,360,Bracket,Evening,Weld,
+      14:26,14:32,360,Bracket,Evening,Weld,Pack
+      14:32,15:00,1680,Bracket,Evening,Pack,
+
+      """
+  })
+}
+
 test "a mistake in a file exits with 1, and prints no report" with scenarios {
   with_example(() => {
     write_file("in/shifts.csv", "shift,start,end\n")

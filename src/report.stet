@@ -13,7 +13,7 @@ import ./text_report
 
 pub data Sheets { line: Sheet, shifts: Sheet, breaks: Sheet, runs: Sheet, states: Sheet }
 
-pub type Format = text | csv
+pub type Format = text | csv | timeline
 
 pub data Settings {
   local: Zone,
@@ -41,6 +41,7 @@ pub fn make(sheets: Sheets, settings: Settings) -> Report {
   text = match settings.format {
     :text => text_report.render(sections_of(analysis), stations, warnings)
     :csv => csv_report.totals(sections_of(analysis), stations, settings.separator)
+    :timeline => csv_report.timeline(analysis, stations, settings.local, settings.separator)
   }
 
   Report { text, warnings }

@@ -1,0 +1,89 @@
+#!/usr/bin/env python3
+"""Simulates a line in which each product has one slow station, and checks that $PROGRAM finds it.
+
+The line has eight arms with no buffers between them, and runs two shifts a day. An argument sets
+the number of days.
+"""
+import csv
+import os
+import random
+import subprocess
+import sys
+from datetime import datetime, timedelta
+
+DAYS = int(sys.argv[1]) if len(sys.argv) > 1 else 30
+STATIONS = [f"Arm {number}" for number in range(1, 9)]
+SLOW_STATION = {"Hinge": "Arm 3", "Bracket": "Arm 7"}
+STATES = ["working", "waiting", "blocked", "down", "changeover", "unlogged"]
+HOUR = 3600
+SHIFT, BREAK_START, BREAK = 8 * HOUR, 4 * HOUR, HOUR // 2
+SCHEDULED = SHIFT - BREAK
+
+
+def simulate_shift(product):
+    """Yields (scheduled second, station, state), in order for each station."""
+    free_at = [0] * (len(STATIONS) + 1)
+    for name in STATIONS:
+        yield 0, name, "waiting"
+    while free_at[0] < SCHEDULED:
+        now = free_at[0]
+        for index, name in enumerate(STATIONS):
+            yield now, name, "working"
+            now += random.randint(15, 35) + (8 if name == SLOW_STATION[product] else 0)
+            if free_at[index + 1] > now:
+                yield now, name, "blocked"
+                now = free_at[index + 1]
+            yield now, name, "waiting"
+            free_at[index] = now
+
+
+def write(name, rows):
+    with open(name, "w", newline="") as file:
+        csv.writer(file).writerows(rows)
+
+
+def after(start, seconds):
+    return start + timedelta(seconds=seconds)
+
+
+def state_rows(shifts):
+    yield "time", "station", "state"
+    for start, _, product in shifts:
+        for second, name, state in simulate_shift(product):
+            if second < SCHEDULED:
+                yield after(start, second + (BREAK if second >= BREAK_START else 0)), name, state
+        for name in STATIONS:
+            yield after(start, SHIFT), name, "unlogged"
+
+
+random.seed(1)
+shifts = [
+    (datetime(2027, 3, 15, hour) + timedelta(days=day), shift, random.choice(list(SLOW_STATION)))
+    for day in range(DAYS)
+    for hour, shift in [(6, "Day"), (14, "Evening")]
+]
+write("line.csv", [["station"]] + [[name] for name in STATIONS])
+write("shifts.csv", [("shift", "start", "end")]
+      + [(shift, start, after(start, SHIFT)) for start, shift, _ in shifts])
+write("runs.csv", [("product", "start", "end")]
+      + [(product, start, after(start, SHIFT)) for start, _, product in shifts])
+write("breaks.csv", [("break", "start", "end")]
+      + [("Meal", after(start, BREAK_START), after(start, BREAK_START + BREAK))
+         for start, _, _ in shifts])
+write("states.csv", state_rows(shifts))
+
+run = subprocess.run([os.environ["PROGRAM"], ".", "--format", "csv"], capture_output=True)
+assert run.returncode == 0 and not run.stderr, run.stderr
+rows = list(csv.DictReader(run.stdout.decode("utf-8-sig").splitlines()))
+
+for row in rows:
+    assert sum(int(row[state]) for state in STATES) == int(row["scheduled"]), row
+    assert int(row["bottleneck"]) <= int(row["working"]) and row["unlogged"] == "0", row
+
+for scope in ["all", "product", "shift", "product_shift"]:
+    total = sum(int(row["scheduled"]) for row in rows if row["scope"] == scope)
+    assert total == len(shifts) * SCHEDULED * len(STATIONS), scope
+
+for product, slow in SLOW_STATION.items():
+    section = [row for row in rows if row["scope"] == "product" and row["product"] == product]
+    assert max(section, key=lambda row: int(row["bottleneck"]))["station"] == slow, section

@@ -37,6 +37,10 @@ spec fn Tally.adds_up_to(self, scheduled: Int) -> Bool {
   @working + @waiting + @blocked + @down + @changeover + @unlogged == scheduled
 }
 
+spec fn Tally.is_blamed_only_while_active(self) -> Bool {
+  @sole + @shifting <= @working + @down + @changeover
+}
+
 fn Tally.add(edit self, seconds: Int, state: State, role: Role, is_held_up: Bool) {
   match state {
     :working => @working += seconds
@@ -71,6 +75,7 @@ spec fn is_tally_of(tally: Tally, analysis: Analysis, station: Int, chosen: [Siz
   states = analysis.grid.states[station]
   roles = analysis.roles[station]
   tally.adds_up_to(chosen.sum(slice => seconds[slice]))
+    and tally.is_blamed_only_while_active()
     and tally.sole + tally.shifting
       == chosen.sum(slice => if roles[slice].is_bottleneck { seconds[slice] } else { 0 })
     and every state: State {
@@ -106,6 +111,7 @@ pub type Summary {
   pub readonly tallies: List<Tally>,  // These are in the line's order.
 }
   claim every tally in @tallies { tally.adds_up_to(@scheduled) }
+  claim every tally in @tallies { tally.is_blamed_only_while_active() }
 
 // `chosen` has the positions of the slices to count.
 pub fn summarize(analysis: Analysis, chosen: [Size]) -> Summary {

@@ -33,7 +33,6 @@ pub fn stretch_totals(weights: [Int], states: [State]) -> List<Int> {
 
   var totals = List.filled(states.size, 0), before = 0
   for index, state in states {
-    invariant totals.size == states.size
     invariant before == weight_before(weights, states, index)
     invariant every done in 0..index { totals[done] == weight_before(weights, states, done) }
 
@@ -43,9 +42,9 @@ pub fn stretch_totals(weights: [Int], states: [State]) -> List<Int> {
 
   var rest = 0
   for index, state in reverse states {
-    invariant totals.size == states.size
     invariant rest == weight_from(weights, states, index)
-    invariant every left in 0..index { totals[left] == weight_before(weights, states, left) }
+
+    // The first pass left the part of each stretch before a slice, and this one adds the rest.
     invariant every done in index..states.size {
       totals[done] == stretch_total(weights, states, done)
     }

@@ -22,7 +22,10 @@ data Options {
 }
 
 Options is cli.Cli {
-  folder as "FOLDER", format as "--format", logged_until as "--logged-until TIME"
+  folder as "FOLDER",
+  format as "--format",
+  logged_until as "--logged-until TIME",
+  max_silence as "--max-silence LENGTH"
 }
 
 const bad_data: u8 = 1

@@ -51,7 +51,7 @@ These are proved, for any schedule and state changes once they've been read:
 - Each station's six states add up to the scheduled time, and each total is the seconds that it
   spent in that state.
 - A station that's waiting, blocked or unlogged is never the bottleneck or a runner-up at that
-  second, and nobody is in a break.
+  second. A break isn't counted for any station.
 - The bottleneck is exactly the active station, or the stations that tie, with the longest stretch.
 - The analysis covers every scheduled second once and no other, each with its own shift and product.
 - The ranking has every station, in order of bottleneck time, and a station that's named alone has

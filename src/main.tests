@@ -116,3 +116,68 @@ test "a reader that goes away ends the tool with 141" with scenarios {
     expect process.wait_for_exit(1m) == 141
   })
 }
+
+// Replaces the example with one shift from 06:00 to 07:00. The log's rows are given without a date.
+fn write_hour(stations: [Str], log: [Str]) {
+  hour = "2027-01-04 06:00,2027-01-04 07:00"
+  write_file("in/line.csv", "station\n{stations.join("\n")}\n")
+  write_file("in/shifts.csv", "shift,start,end\nDay,{hour}\n")
+  write_file("in/breaks.csv", "break,start,end\n")
+  write_file("in/runs.csv", "product,start,end\nHinge,{hour}\n")
+  rows = log.map(row => "2027-01-04 {row}\n")
+  write_file("in/states.csv", "time,station,state\n{rows.join("")}")
+}
+
+// Weld works for the whole hour, but its logger misses one second. Load works for a part of it.
+fn write_dropout(load_starts: Str, load_stops: Str) {
+  write_hour(
+    ["Load", "Weld"],
+    [
+      "06:00,Load,blocked",
+      "{load_starts},Load,working",
+      "{load_stops},Load,blocked",
+      "07:00,Load,unlogged",
+      "06:00,Weld,working",
+      "06:30,Weld,unlogged",
+      "06:30:01,Weld,working",
+      "07:00,Weld,unlogged",
+    ],
+  )
+}
+
+test "a lead that comes from a rival's one-second dropout is doubted" with scenarios {
+  with_example(() => {
+    write_dropout("06:10", "06:50")
+    section = """
+      Main bottleneck: Load, though the unlogged time could hide another.
+      Scheduled 60:00, of which 0:00 had no bottleneck.
+      For 0:01, at least one station was unlogged and couldn't be compared.
+
+      Station  Rank  Bottleneck  Share   Sole  Shifting  Runner-up
+      Load        1       40:00  66.7%   0:01     39:59       0:00
+      Weld        2       20:00  33.3%  20:00      0:00      39:59
+
+      Station  Working  Waiting  Blocked  Down  Changeover  Unlogged  |   Lost  Held up
+      Load       40:00     0:00    20:00  0:00        0:00      0:00  |  20:00    20:00
+      Weld       59:59     0:00     0:00  0:00        0:00      0:01  |   0:00     0:00
+      """
+    stdout = """
+      Shifting bottleneck report. Times are minutes:seconds.
+      Load leads, but too much is unlogged to be sure that an arm belongs there.
+
+      == All products and shifts ==
+      {section}
+
+      == Product Hinge, all shifts ==
+      {section}
+
+      == All products, shift Day ==
+      {section}
+
+      == Product Hinge, shift Day ==
+      {section}
+
+      """
+    expect run_command("in") == CommandResult { stdout }
+  })
+}

@@ -1,5 +1,5 @@
-// Compares the whole program, from CSV text to CSV text, with a slow model that looks at one second
-// at a time. The model calls none of the program's code.
+// Compares the whole program, from CSV text to its report, with a slow model that looks at one
+// second at a time. The model calls none of the program's code.
 import ./sheet { InputError }
 
 type Mark = working | waiting | blocked | down | changeover | unlogged
@@ -145,4 +145,129 @@ test "any schedule matches the model" (ticks: List<Tick>) { expect_model(ticks) 
 // Most seconds of a generated schedule are off or in a break, which leaves few long stretches.
 test "one unbroken shift matches the model" (seconds: [[Mark?; 3]; 24]) {
   expect_model(seconds.map(marks => Tick { shift: :a, is_break: false, product: :a, marks }))
+}
+
+// The rest is about the text report's verdicts. It draws long states with short dropouts in them.
+type Station = Int where 0 <= it < 3
+type SpellLength = Int where 1 <= it <= 6
+type DropoutLength = Int where 0 <= it <= 3
+
+data Spell { length: SpellLength, shift: Name, product: Name?, is_working: [Bool; 3] }
+data Dropout { station: Station, start: u8, length: DropoutLength }
+data Factory { spells: [Spell; 6], dropouts: [Dropout; 2], break_at: u8 }
+
+fn ticks_of(factory: Factory) -> List<Tick> {
+  var ticks = List<Tick>()
+  for spell in factory.spells {
+    var tick = Tick {
+      shift: spell.shift,
+      is_break: false,
+      product: spell.product,
+      marks: [none; 3],
+    }
+
+    for station, is_working in spell.is_working {
+      tick.marks[station] = if is_working { :working } else { :blocked }
+    }
+
+    ticks.grow_by(spell.length, tick)
+  }
+
+  for dropout in factory.dropouts {
+    for offset in 0..dropout.length {
+      ticks[(dropout.start + offset) % ticks.size].marks[dropout.station] = :unlogged
+    }
+  }
+
+  ticks[factory.break_at % ticks.size].is_break = true
+  ticks.push(Tick { shift: none, is_break: false, product: none, marks: [some(Mark.unlogged); 3] })
+  ticks
+}
+
+// Puts a guess, by station and second, in place of each unlogged mark.
+fn guessed(seconds: [Scheduled], guess: fn(Int, Int) -> Mark) -> List<Scheduled> {
+  var filled = copy seconds
+  for now, edit second in filled {
+    for station, edit mark in second.marks {
+      if mark is :unlogged { mark = guess(station, now) }
+    }
+  }
+
+  filled
+}
+
+fn bottleneck_time(seconds: [Scheduled], scope: Text, station: Int) -> Int {
+  List
+    .filled_by(seconds.size, now => now)
+    .count(now => scopes_of(seconds[now]).has(scope) and leads(seconds, station, now))
+}
+
+fn sole_leader(seconds: [Scheduled], scope: Text) -> Int? {
+  times = [0, 1, 2].map(station => bottleneck_time(seconds, scope, station))
+  times.find_where(time => times.count(other => other >= time) == 1)
+}
+
+// Returns each section's scope, and what the text report says that its main bottleneck is.
+fn printed_verdicts(ticks: [Tick]) -> List<(Text, Text)> {
+  seconds = scheduled_seconds(ticks)
+  if seconds.is_empty() { return [] }
+  var scopes = List<Text>()
+  for grouping in 0..4 {
+    for second in seconds { scopes.push_unique(scopes_of(second)[grouping]) }
+  }
+
+  output = make(sheets_of(ticks), Settings { local: Zone.new_utc() }).text
+  verdicts = output.lines().filter_map(line => line.strip_prefix("Main bottleneck: "))
+  expect verdicts.size == scopes.size
+  List.filled_by(scopes.size, index => (scopes[index], "{verdicts[index]}"))
+}
+
+test "a station that's named plainly leads alone, whatever went unlogged" (
+  factory: Factory,
+  guesses: [[[Bool; 3]; 5]; 4],
+) {
+  ticks = ticks_of(factory)
+  verdicts = printed_verdicts(ticks)
+  for is_active in guesses {
+    truth = guessed(scheduled_seconds(ticks), (station, now) => {
+      if is_active[now % is_active.size][station] { :down } else { :blocked }
+    })
+
+    for (scope, printed) in verdicts {
+      for station in 0..3 {
+        if printed == "s{station}." { expect sole_leader(truth, scope) == station }
+      }
+    }
+  }
+}
+
+fn time_if(seconds: [Scheduled], scope: Text, station: Int, own: Mark, others: Mark) -> Int {
+  supposed = guessed(seconds, (whose, _) => if whose == station { own } else { others })
+  bottleneck_time(supposed, scope, station)
+}
+
+fn expect_model_doubts(ticks: [Tick]) {
+  seconds = scheduled_seconds(ticks)
+  for (scope, printed) in printed_verdicts(ticks) {
+    leader = sole_leader(seconds, scope) else {
+      expect printed.ends_with(", in a tie.") or printed.starts_with("none, ")
+      continue
+    }
+
+    least = time_if(seconds, scope, leader, own: :waiting, others: :working)
+    is_plain = [0, 1, 2].all(rival => {
+      rival == leader or least > time_if(seconds, scope, rival, own: :working, others: :waiting)
+    })
+
+    doubt = if is_plain { "" } else { ", though the unlogged time could hide another" }
+    expect printed == "s{leader}{doubt}."
+  }
+}
+
+test "the doubts match the model's on any schedule" (ticks: List<Tick>) {
+  expect_model_doubts(ticks)
+}
+
+test "the doubts match the model's when dropouts are short" (factory: Factory) {
+  expect_model_doubts(ticks_of(factory))
 }

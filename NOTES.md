@@ -19,7 +19,6 @@
 ## Other rules
 - A stretch is judged by its whole length in scheduled seconds, and not by how long it has run so far. A change of shift or product doesn't end it, but one unlogged second does.
 - Stations whose stretches tie are all the bottleneck, as Shifting, so shares can add up to over 100%. Stations with equal totals share a rank.
-- A section's leader is called doubtful if its lead is at most twice the time in which any station was unlogged.
 - Scheduled time outside every product run has sections of its own, with an empty product in CSV.
 - Shifts may not overlap each other, and nor may breaks or runs. Breaks and runs may reach outside the shifts. A schedule with no time in it is refused.
 - All five files have to be there, though breaks.csv and runs.csv may have only a header. Extra columns are ignored, and so is the case of names.

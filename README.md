@@ -46,6 +46,24 @@ Scheduled time is the shifts less their breaks. Times are minutes:seconds.
 The exit code is 1 for a mistake in a file, 2 for a wrong option or a file that can't be read, and 3
 if the output was lost. Warnings go to standard error, and head the text report too.
 
+## When the leader is doubted
+The ranking and its leader come from the logged times. Even a short dropout can change the ranking,
+because one unlogged second cuts a stretch in two, and a rival's may then be the longest. So every
+section works out two more bottleneck times for each station:
+
+| Its | If its own unlogged seconds had been | And every other station's had been |
+|-|-|-|
+| least | waiting | working |
+| most | working | waiting |
+
+The leader is named plainly when its least is more than every other station's most. Otherwise, even
+if they're equal, the section says that the unlogged time could hide another. The advice at the top
+follows the first section.
+
+Every scheduled second that's unlogged counts, including those before a first row, after a last row,
+or dropped by `--max-silence`. Stretches are measured over the whole schedule, so a dropout in one
+shift can cast doubt on a section that has no unlogged time.
+
 ## What's proved and what's tested
 These are proved, for any schedule and state changes once they've been read:
 - Each station's six states add up to the scheduled time, and each total is the seconds that it

@@ -63,7 +63,7 @@ Weld       42:00     2:00     0:00  6:00        0:00      0:00  |   8:00     2:0
 Pack       17:30    32:30     0:00  0:00        0:00      0:00  |  32:30    32:30
 
 == All products, shift Evening ==
-Main bottleneck: Weld, though the unlogged time could hide another.
+Main bottleneck: Weld.
 For 4:00 of its time as the bottleneck, it was down or being changed over.
 Scheduled 60:00, of which 0:00 had no bottleneck.
 For 3:00, at least one station was unlogged and couldn't be compared.

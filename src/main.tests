@@ -118,7 +118,7 @@ test "a reader that goes away ends the tool with 141" with scenarios {
 }
 
 // Replaces the example with one shift from 06:00 to 07:00. The log's rows are given without a date.
-fn write_hour(stations: [Str], log: [Str]) {
+fn write_hour(stations: [Str], log: [Text]) {
   hour = "2027-01-04 06:00,2027-01-04 07:00"
   write_file("in/line.csv", "station\n{stations.join("\n")}\n")
   write_file("in/shifts.csv", "shift,start,end\nDay,{hour}\n")
@@ -179,5 +179,98 @@ test "a lead that comes from a rival's one-second dropout is doubted" with scena
 
       """
     expect run_command("in") == CommandResult { stdout }
+  })
+}
+
+// Returns the advice, and then the line that names the main bottleneck in each section.
+fn verdict_lines(command: Str) -> List<Text> {
+  outcome = run_command(command)
+  expect outcome.exit_code == 0 and outcome.stderr == ""
+  lines = outcome.stdout.lines().map(line => "{line}")
+  [lines[1]] + lines.filter(line => line.starts_with("Main bottleneck: "))
+}
+
+fn plainly(name: Str) -> List<Text> {
+  ["One more arm should help most at {name}."] + List.filled(4, "Main bottleneck: {name}.")
+}
+
+fn doubtfully(name: Str, sections: Size = 4) -> List<Text> {
+  ["{name} leads, but too much is unlogged to be sure that an arm belongs there."]
+    + List.filled(sections, "Main bottleneck: {name}, though the unlogged time could hide another.")
+}
+
+test "a dropout that can't change the leader casts no doubt" with scenarios {
+  with_example(() => {
+    write_dropout("06:25", "06:35")
+    expect verdict_lines("in") == plainly("Weld")
+  })
+}
+
+test "a dropout in one shift casts doubt on another that's fully logged" with scenarios {
+  with_example(() => {
+    write_dropout("06:10", "06:50")
+    write_file(
+      "in/shifts.csv",
+      """
+        shift,start,end
+        Night,2027-01-04 06:00,2027-01-04 06:30
+        Day,2027-01-04 06:30,2027-01-04 07:00
+        """,
+    )
+    expect verdict_lines("in") == doubtfully("Load", sections: 6)
+  })
+}
+
+// Weld works until its log ends at 06:30, and Load is blocked until its own log ends.
+fn write_short_logs(load_ends: Str) {
+  write_hour(
+    ["Load", "Weld"],
+    [
+      "06:00,Load,blocked",
+      "{load_ends},Load,unlogged",
+      "06:00,Weld,working",
+      "06:30,Weld,unlogged",
+    ],
+  )
+}
+
+test "the leader's least has to be more than a rival's most, and not just equal" with scenarios {
+  with_example(() => {
+    write_short_logs("07:00")
+    expect verdict_lines("in") == plainly("Weld")
+    write_short_logs("06:30:01")
+    expect verdict_lines("in") == plainly("Weld")
+    write_short_logs("06:30")
+    expect verdict_lines("in") == doubtfully("Weld")
+  })
+}
+
+test "time that --max-silence drops casts doubt too" with scenarios {
+  with_example(() => {
+    write_hour(
+      ["Load", "Weld"],
+      ["05", "15", "25", "35", "45"].map(minute => "06:{minute},Load,working")
+        + ["00", "10", "20", "31", "40", "50"].map(minute => "06:{minute},Weld,working")
+        + [
+          "06:00,Load,blocked", "06:55,Load,blocked", "07:00,Load,unlogged", "07:00,Weld,unlogged",
+        ],
+    )
+    expect verdict_lines("in") == plainly("Weld")
+    expect verdict_lines("in --max-silence 10m") == doubtfully("Load")
+  })
+}
+
+test "a third station's dropout could hand the lead to one that's fully logged" with scenarios {
+  with_example(() => {
+    write_hour(
+      ["Load", "Weld", "Pack"],
+      [
+        "06:00,Load,working", "06:15,Load,blocked", "06:16,Load,working", "06:26,Load,blocked",
+        "07:00,Load,unlogged", "06:00,Weld,waiting", "06:30,Weld,working", "06:50,Weld,waiting",
+        "07:00,Weld,unlogged", "06:00,Pack,waiting", "06:15,Pack,working", "06:21,Pack,unlogged",
+        "06:21:01,Pack,working", "06:27,Pack,waiting", "07:00,Pack,unlogged",
+      ],
+    )
+    expect verdict_lines("in") == doubtfully("Load")
   })
 }

@@ -39,7 +39,7 @@ pub fn make(sheets: Sheets, settings: Settings) -> Report {
   }
 
   text = match settings.format {
-    :text => text_report.render(sections_of(analysis), stations, warnings)
+    :text => text_report.render(analysis.grid, sections_of(analysis), stations, warnings)
     :csv => csv_report.totals(sections_of(analysis), stations, settings.separator)
     :timeline => csv_report.timeline(analysis, stations, settings.local, settings.separator)
   }

@@ -5,7 +5,8 @@ import ./summary { Summary, summarize }
 
 pub type Scope = everything | product(Text?) | shift(Text) | product_in_shift(Slot)
 
-pub data Section { scope: Scope, summary: Summary }
+// `slices` has the positions of the slices that the summary counts.
+pub data Section { scope: Scope, slices: List<Size>, summary: Summary }
 
 type Grouping = whole | by_product | by_shift | by_product_and_shift
 
@@ -23,7 +24,11 @@ fn sections_by(analysis: Analysis, grouping: Grouping) -> List<Section> {
   slices = analysis.slices.spans
   positions = List.filled_by(slices.size, slice => Size(slice))
   groups = positions.group_by(slice => grouping.scope_of(analysis.slot(slices[slice])))
-  groups.map((scope, chosen) => Section { scope, summary: summarize(analysis, chosen) })
+  groups.map((scope, chosen) => Section {
+    scope,
+    slices: chosen,
+    summary: summarize(analysis, chosen),
+  })
 }
 
 // The first section covers everything. There are none if no time is scheduled.

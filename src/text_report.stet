@@ -2,9 +2,10 @@
 import printf
 import unicode
 import ./local_time { minutes }
+import ./roles { Grid }
 import ./sections { Scope, Section }
 import ./summary { Summary }
-import ./verdict { verdict_of }
+import ./verdict { Verdict, verdicts_of }
 
 fn percent(seconds: Int, whole: Int) -> Text {
   tenths = seconds.mul_div(1000, whole, :half_up) else panic("a section has scheduled time")
@@ -80,8 +81,8 @@ fn names_of(chosen: [Int], stations: [Text]) -> Text {
   chosen.map(station => stations[station]).join(" and ")
 }
 
-fn advice(summary: Summary, stations: [Text]) -> Text {
-  match verdict_of(summary) {
+fn advice(found: Verdict, stations: [Text]) -> Text {
+  match found {
     :nobody => "The log doesn't show where one more arm would help."
     :tie(tied) =>
       "{names_of(tied, stations)} tie, so one more arm at just one of them may help little."
@@ -91,8 +92,7 @@ fn advice(summary: Summary, stations: [Text]) -> Text {
   }
 }
 
-fn findings(summary: Summary, stations: [Text]) -> List<Text> {
-  found = verdict_of(summary)
+fn findings(summary: Summary, found: Verdict, stations: [Text]) -> List<Text> {
   limit = match found {
     :nobody => "none, as no station was logged as active"
     :tie(tied) => "{names_of(tied, stations)}, in a tie"
@@ -121,19 +121,23 @@ fn printable(lines: [Text]) -> Text {
   lines.map(line => "{printf.replace_control_chars(line)}\n").join("")
 }
 
-fn section_text(section: Section, stations: [Text]) -> Text {
+fn section_text(section: Section, found: Verdict, stations: [Text]) -> Text {
   summary = section.summary
-  heading = printable(["== {title(section.scope)} =="] + findings(summary, stations))
+  heading = printable(["== {title(section.scope)} =="] + findings(summary, found, stations))
   "{heading}\n{ranking_table(summary, stations)}\n{states_table(summary, stations)}"
 }
 
 // The first section has to be the one that covers everything.
-pub fn render(sections: [Section], stations: [Text], warnings: [Text]) -> Text {
+pub fn render(grid: Grid, sections: [Section], stations: [Text], warnings: [Text]) -> Text {
+  verdicts = verdicts_of(grid, sections)
   var text = printable([
     "Shifting bottleneck report. Times are minutes:seconds.",
-    advice(sections[0].summary, stations),
+    advice(verdicts[0], stations),
   ])
   text.add(printable(warnings.map(warning => "Warning: {warning}")))
-  for section in sections { text.add("\n{section_text(section, stations)}") }
+  for index, section in sections {
+    text.add("\n{section_text(section, verdicts[index], stations)}")
+  }
+
   text
 }

@@ -2,7 +2,8 @@ import ./fixtures { analysis_of }
 import ./sections { sections_of }
 
 fn report_on(stations: [Str], names: [Text]) -> Text {
-  render(sections_of(analysis_of("dddd", "", "", stations)), names, [])
+  analysis = analysis_of("dddd", "", "", stations)
+  render(analysis.grid, sections_of(analysis), names, [])
 }
 
 fn advice_on(stations: [Str]) -> Text { report_on(stations, ["Load", "Weld"]).lines()[1] }

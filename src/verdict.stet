@@ -1,4 +1,7 @@
-// Decides what a summary says about where one more arm should go.
+// Decides what each section says about where one more arm should go.
+import ./bounds { Bounds, bounds_in }
+import ./roles { Grid }
+import ./sections { Section }
 import ./summary { Summary }
 
 // A station is given by its position on the line.
@@ -6,9 +9,9 @@ pub type Verdict =
   | nobody
   | tie(List<Int>)
   | clear(Int)
-  | doubtful(Int)  // It leads by so little that the unlogged time could hide another winner.
+  | doubtful(Int)  // It leads as logged, but the unlogged time could hide another winner.
 
-pub fn verdict_of(summary: Summary) -> Verdict {
+fn verdict_of(summary: Summary, bounds: [Bounds]) -> Verdict {
   claim (result is :nobody) == summary.tallies.all(tally => tally.bottleneck() <= 0)
   claim if result is :clear(winner) | :doubtful(winner) {
     every station, tally in summary.tallies {
@@ -25,7 +28,13 @@ pub fn verdict_of(summary: Summary) -> Verdict {
     return :tie(stations.filter(station => times[station] == times[leader]))
   }
 
-  // A second that was really a rival's would cut the lead by two.
-  is_close = rivals.any(rival => times[leader] - times[rival] <= 2 * summary.partly_unlogged)
-  if is_close { :doubtful(leader) } else { :clear(leader) }
+  is_certain = rivals.all(rival => bounds[leader].least > bounds[rival].most)
+  if is_certain { :clear(leader) } else { :doubtful(leader) }
+}
+
+// Returns a verdict for each section. The grid has the whole schedule, since a dropout in one
+// section can cut a stretch that reaches into another.
+pub fn verdicts_of(grid: Grid, sections: [Section]) -> List<Verdict> {
+  bounds = bounds_in(grid, sections)
+  List.filled_by(sections.size, index => verdict_of(sections[index].summary, bounds[index]))
 }

@@ -3,12 +3,41 @@
 import ./roles { Grid }
 import ./sections { Section }
 import ./states { State }
-import ./stretches { stretch_totals }
+import ./stretches { stretch_total, stretch_totals }
 
 pub data Bounds { least: Int, most: Int }
 
-fn filled_in(row: [State], guess: State) -> List<State> {
+pub fn filled_in(row: [State], guess: State) -> List<State> {
   row.map(state => if state is :unlogged { guess } else { state })
+}
+
+pub spec fn stretch_if(grid: Grid, station: Int, slice: Int, guess: State) -> Int {
+  stretch_total(grid.seconds, filled_in(grid.states[station], guess), slice)
+}
+
+// The station would be the bottleneck, if its unlogged time had been in the state `own` and every
+// other station's in `others`.
+pub spec fn is_longest_if(grid: Grid, station: Int, slice: Int, own: State, others: State) -> Bool {
+  filled_in(grid.states[station], own)[slice].is_active and every other in 0..grid.states.size {
+    other == station
+      or stretch_if(grid, other, slice, others) <= stretch_if(grid, station, slice, own)
+  }
+}
+
+pub spec fn time_if(grid: Grid, chosen: [Size], station: Int, own: State, others: State) -> Int {
+  chosen.sum(slice => if is_longest_if(grid, station, slice, own, others) {
+    grid.seconds[slice]
+  } else {
+    0
+  })
+}
+
+pub spec fn least(grid: Grid, chosen: [Size], station: Int) -> Int {
+  time_if(grid, chosen, station, own: :waiting, others: :working)
+}
+
+pub spec fn most(grid: Grid, chosen: [Size], station: Int) -> Int {
+  time_if(grid, chosen, station, own: :working, others: :waiting)
 }
 
 // The lengths of the two longest stretches in a slice, and the station that has the first.
@@ -26,19 +55,50 @@ fn TopTwo.longest_except(self, station: Int) -> Int {
   if station == @holder { @second } else { @first }
 }
 
+// These are the top two among the first `count` stations.
+spec fn TopTwo.is_top_of(self, grid: Grid, count: Int, slice: Int, guess: State) -> Bool {
+  0 <= @second <= @first
+    and (@first == 0
+      or (0 <= @holder < count and stretch_if(grid, @holder, slice, guess) == @first))
+    and (@second == 0 or any other in 0..count {
+      other != @holder and stretch_if(grid, other, slice, guess) == @second
+    })
+    and every station in 0..count {
+      stretch_if(grid, station, slice, guess) <= if station == @holder { @first } else { @second }
+    }
+}
+
 fn top_stretches(grid: Grid, guess: State) -> List<TopTwo> {
+  claim result.size == grid.seconds.size
+  claim every slice, top in result { top.is_top_of(grid, grid.states.size, slice, guess) }
+
   var tops = List.filled(grid.seconds.size, TopTwo {})
   for station, row in grid.states {
+    invariant tops.size == grid.seconds.size
+    invariant every slice, top in tops { top.is_top_of(grid, station, slice, guess) }
+
     lengths = stretch_totals(grid.seconds, filled_in(row, guess))
-    for slice, length in lengths { tops[slice].add(station, length) }
+    for slice, length in lengths {
+      invariant tops.size == grid.seconds.size
+      invariant every done in 0..slice { tops[done].is_top_of(grid, station + 1, done, guess) }
+      invariant every left in slice..tops.size { tops[left].is_top_of(grid, station, left, guess) }
+
+      tops[slice].add(station, length)
+    }
   }
 
   tops
 }
 
-// Says where each station would be the bottleneck, if its unlogged time had been in the state `own`
-// and every other station's in `others`.
 fn bottlenecks_if(grid: Grid, own: State, others: State) -> List<List<Bool>> {
+  claim result.size == grid.states.size
+  claim every row in result { row.size == grid.seconds.size }
+  claim every station, row in result {
+    every slice, is_bottleneck in row {
+      is_bottleneck == is_longest_if(grid, station, slice, own, others)
+    }
+  }
+
   tops = top_stretches(grid, others)
   List.filled_by(grid.states.size, station => {
     row = filled_in(grid.states[station], own)
@@ -55,6 +115,19 @@ fn seconds_where(grid: Grid, chosen: [Size], counts: [Bool]) -> Int {
 
 // This is indexed as `bounds[section][station]`.
 pub fn bounds_in(grid: Grid, sections: [Section]) -> List<List<Bounds>> {
+  require every section in sections {
+    every slice in section.slices { slice < grid.seconds.size }
+  }
+
+  claim result.size == sections.size
+  claim every row in result { row.size == grid.states.size }
+  claim every index, section in sections {
+    every station, found in result[index] {
+      found.least == least(grid, section.slices, station)
+        and found.most == most(grid, section.slices, station)
+    }
+  }
+
   worst = bottlenecks_if(grid, own: :waiting, others: :working)
   best = bottlenecks_if(grid, own: :working, others: :waiting)
   sections.map(section => {

@@ -74,11 +74,15 @@ These are proved, for any schedule and state changes once they've been read:
 - The analysis covers every scheduled second once and no other, each with its own shift and product.
 - The ranking has every station, in order of bottleneck time, and a station that's named alone has
   more than any other.
+- A section's leader is judged beyond doubt exactly when its least is more than every other
+  station's most. It would then still lead alone, whatever each station did in each unlogged second.
+- Where no scheduled second is unlogged, no leader is doubted.
 
 The rest is only tested: reading files and times, the two options for silences and their warnings,
 dividing the time among the report's sections, telling Sole from Shifting, Runner-up, Lost, Held up,
-the sentences above the tables, and printing. The CSV totals are compared with a second-by-second
-model on generated factories, and the built program has to find the slow arm in a simulated line.
+the sentences above the tables, and printing. The CSV totals and the printed doubts are compared
+with a second-by-second model on generated factories, and the built program has to find the slow arm
+in a simulated line.
 
 The whole log is held in memory. A simulated year of eight arms, 11 million rows, took 7 seconds and
 0.9 GB.

@@ -40,7 +40,7 @@ fn verdict_of(summary: Summary, bounds: [Bounds]) -> Verdict {
   if is_certain { :clear(leader) } else { :doubtful(leader) }
 }
 
-pub spec fn is_beyond_doubt(grid: Grid, chosen: [Size], leader: Int) -> Bool {
+spec fn is_beyond_doubt(grid: Grid, chosen: [Size], leader: Int) -> Bool {
   every rival in 0..grid.states.size {
     rival == leader or least(grid, chosen, leader) > most(grid, chosen, rival)
   }

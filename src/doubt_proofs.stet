@@ -1,0 +1,232 @@
+// Proves that the rule for doubting a leader does its job. Nothing here is built into the program.
+import ./analysis { Analysis }
+import ./bounds { filled_in, is_longest_if, least, most, stretch_if, time_if }
+import ./roles { Grid }
+import ./sections { Section }
+import ./states { State }
+import ./stretches { weight_before, weight_from }
+import ./summary { summarize }
+import ./verdict { verdicts_of }
+
+// How many scheduled seconds come before a slice.
+spec fn start_of(log: Grid, slice: Int) -> Int {
+  require 0 <= slice <= log.seconds.size
+  claim 0 <= result <= log.seconds.sum()
+
+  log.seconds[..slice].sum()
+}
+
+// `truth` has a slice for each scheduled second, so a station can change state inside a dropout. It
+// agrees with whatever was logged, and may have any state elsewhere.
+spec fn could_be(truth: Grid, log: Grid) -> Bool {
+  truth.states.size == log.states.size
+    and truth.seconds.size == log.seconds.sum()
+    and (every length in truth.seconds { length == 1 })
+    and every station, row in log.states {
+      every slice, state in row {
+        every now in start_of(log, slice)..start_of(log, slice + 1) {
+          state is :unlogged or truth.states[station][now] == state
+        }
+      }
+    }
+}
+
+spec fn true_time_in(truth: Grid, log: Grid, slice: Int, station: Int) -> Int {
+  require could_be(truth, log), 0 <= station < log.states.size, 0 <= slice < log.seconds.size
+
+  range_list(start_of(log, slice), start_of(log, slice + 1))
+    .count(now => truth.is_longest(station, now))
+}
+
+// A station's real bottleneck time, in the seconds that the chosen slices of the log cover.
+spec fn true_time(truth: Grid, log: Grid, chosen: [Size], station: Int) -> Int {
+  require could_be(truth, log), 0 <= station < log.states.size
+  require every slice in chosen { slice < log.seconds.size }
+
+  chosen.sum(slice => true_time_in(truth, log, slice, station))
+}
+
+// A station that's named with no word of doubt would still lead alone, whatever the stations did in
+// their unlogged seconds.
+pub proof fn plain_leader_really_leads(
+  truth: Grid,
+  log: Grid,
+  sections: [Section],
+  index: Size,
+  leader: Int,
+  rival: Int,
+) {
+  require could_be(truth, log), index < sections.size
+  require every section in sections {
+    every slice in section.slices { slice < log.seconds.size }
+  }
+
+  require verdicts_of(log, sections)[index] is :clear(named) and named == leader
+  require 0 <= rival < log.states.size, rival != leader
+  claim true_time(truth, log, sections[index].slices, leader)
+    > true_time(truth, log, sections[index].slices, rival)
+
+  time_is_bounded(truth, log, sections[index].slices, leader)
+  time_is_bounded(truth, log, sections[index].slices, rival)
+}
+
+proof fn time_is_bounded(truth: Grid, log: Grid, chosen: [Size], station: Int) {
+  require could_be(truth, log), 0 <= station < log.states.size
+  require every slice in chosen { slice < log.seconds.size }
+  claim least(log, chosen, station)
+    <= true_time(truth, log, chosen, station)
+    <= most(log, chosen, station)
+
+  if chosen.last() is some(slice) {
+    time_is_bounded(truth, log, chosen[..chosen.size - 1], station)
+    slice_is_bounded(truth, log, station, slice)
+  }
+}
+
+proof fn slice_is_bounded(truth: Grid, log: Grid, station: Int, slice: Int) {
+  require could_be(truth, log), 0 <= station < log.states.size, 0 <= slice < log.seconds.size
+  claim 0 <= true_time_in(truth, log, slice, station) <= log.seconds[slice]
+  claim if is_longest_if(log, station, slice, :waiting, :working) {
+    true_time_in(truth, log, slice, station) == log.seconds[slice]
+  }
+
+  claim if not is_longest_if(log, station, slice, :working, :waiting) {
+    true_time_in(truth, log, slice, station) == 0
+  }
+
+  prove start_of(log, slice + 1) == start_of(log, slice) + log.seconds[slice]
+  prove every now in start_of(log, slice)..start_of(log, slice + 1) {
+    if truth.is_longest(station, now) {
+      is_longest_if(log, station, slice, :working, :waiting)
+    } else {
+      not is_longest_if(log, station, slice, :waiting, :working)
+    }
+  } by {
+    role_is_bounded(truth, log, station, slice, now)
+  }
+}
+
+spec fn is_in_slice(log: Grid, slice: Int, now: Int) -> Bool {
+  0 <= slice < log.seconds.size and start_of(log, slice) <= now < start_of(log, slice + 1)
+}
+
+// The heart of the proof: a real stretch is no shorter than if every dropout had been waiting, and
+// no longer than if every dropout had been working.
+proof fn role_is_bounded(truth: Grid, log: Grid, station: Int, slice: Int, now: Int) {
+  require could_be(truth, log), 0 <= station < log.states.size, is_in_slice(log, slice, now)
+  claim if is_longest_if(log, station, slice, :waiting, :working) { truth.is_longest(station, now) }
+  claim if truth.is_longest(station, now) { is_longest_if(log, station, slice, :working, :waiting) }
+
+  prove every other in 0..log.states.size {
+    stretch_if(log, other, slice, :waiting)
+      <= truth.stretch(other, now)
+      <= stretch_if(log, other, slice, :working)
+  } by {
+    past_is_bounded(truth, log, other, slice, now)
+    rest_is_bounded(truth, log, other, slice, now)
+  }
+}
+
+// The part of a filled-in stretch that comes before this second.
+spec fn past_if(log: Grid, station: Int, slice: Int, now: Int, guess: State) -> Int {
+  weight_before(log.seconds, filled_in(log.states[station], guess), slice)
+    + now
+    - start_of(log, slice)
+}
+
+// The part that goes on from this second.
+spec fn rest_if(log: Grid, station: Int, slice: Int, now: Int, guess: State) -> Int {
+  weight_from(log.seconds, filled_in(log.states[station], guess), slice + 1)
+    + start_of(log, slice + 1)
+    - now
+}
+
+proof fn past_is_bounded(truth: Grid, log: Grid, station: Int, slice: Int, now: Int) {
+  require could_be(truth, log), 0 <= station < log.states.size, is_in_slice(log, slice, now)
+  decreases now
+  claim if log.states[station][slice].is_active {
+    past_if(log, station, slice, now, :waiting)
+      <= weight_before(truth.seconds, truth.states[station], now)
+  }
+
+  claim weight_before(truth.seconds, truth.states[station], now)
+    <= past_if(log, station, slice, now, :working)
+
+  if now > start_of(log, slice) {
+    past_is_bounded(truth, log, station, slice, now - 1)
+  } else if slice > 0 {
+    past_is_bounded(truth, log, station, slice - 1, now - 1)
+  }
+}
+
+proof fn rest_is_bounded(truth: Grid, log: Grid, station: Int, slice: Int, now: Int) {
+  require could_be(truth, log), 0 <= station < log.states.size, is_in_slice(log, slice, now)
+  decreases truth.seconds.size - now
+  claim if log.states[station][slice].is_active {
+    rest_if(log, station, slice, now, :waiting)
+      <= weight_from(truth.seconds, truth.states[station], now)
+  }
+
+  claim weight_from(truth.seconds, truth.states[station], now)
+    <= rest_if(log, station, slice, now, :working)
+
+  if now + 1 < start_of(log, slice + 1) {
+    rest_is_bounded(truth, log, station, slice, now + 1)
+  } else if slice + 1 < log.seconds.size {
+    rest_is_bounded(truth, log, station, slice + 1, now + 1)
+  }
+}
+
+spec fn is_fully_logged(log: Grid) -> Bool {
+  every row in log.states {
+    every state in row { state is not :unlogged }
+  }
+}
+
+// Where no scheduled second is unlogged, no leader is doubted.
+pub proof fn full_log_leaves_no_doubt(analysis: Analysis, sections: [Section], index: Size) {
+  require is_fully_logged(analysis.grid), index < sections.size
+  require every section in sections {
+    every slice in section.slices { slice < analysis.grid.seconds.size }
+  }
+
+  require sections[index].summary == summarize(analysis, sections[index].slices)
+  claim if verdicts_of(analysis.grid, sections) returns verdicts {
+    verdicts[index] is not :doubtful(_)
+  }
+
+  spec section = sections[index]
+  prove every station, tally in section.summary.tallies {
+    least(analysis.grid, section.slices, station) == tally.sole + tally.shifting
+      and most(analysis.grid, section.slices, station) == tally.sole + tally.shifting
+  } by {
+    guesses_change_nothing(analysis, section.slices, station, :waiting, :working)
+    guesses_change_nothing(analysis, section.slices, station, :working, :waiting)
+  }
+}
+
+proof fn guesses_change_nothing(
+  analysis: Analysis,
+  chosen: [Size],
+  station: Int,
+  own: State,
+  others: State,
+) {
+  require is_fully_logged(analysis.grid), 0 <= station < analysis.roles.size
+  require every slice in chosen { slice < analysis.grid.seconds.size }
+  claim time_if(analysis.grid, chosen, station, own, others)
+    == chosen.sum(slice => if analysis.roles[station][slice].is_bottleneck {
+      analysis.grid.seconds[slice]
+    } else {
+      0
+    })
+
+  prove every row in analysis.grid.states {
+    filled_in(row, own) == row and filled_in(row, others) == row
+  }
+
+  prove every slice in chosen {
+    is_longest_if(analysis.grid, station, slice, own, others)
+      == analysis.grid.is_longest(station, slice)
+  }
+}

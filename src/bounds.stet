@@ -74,14 +74,11 @@ fn top_stretches(grid: Grid, guess: State) -> List<TopTwo> {
 
   var tops = List.filled(grid.seconds.size, TopTwo {})
   for station, row in grid.states {
-    invariant tops.size == grid.seconds.size
     invariant every slice, top in tops { top.is_top_of(grid, station, slice, guess) }
 
     lengths = stretch_totals(grid.seconds, filled_in(row, guess))
     for slice, length in lengths {
-      invariant tops.size == grid.seconds.size
       invariant every done in 0..slice { tops[done].is_top_of(grid, station + 1, done, guess) }
-      invariant every left in slice..tops.size { tops[left].is_top_of(grid, station, left, guess) }
 
       tops[slice].add(station, length)
     }

@@ -66,7 +66,10 @@ pub proof fn plain_leader_really_leads(
   claim true_time(truth, log, sections[index].slices, leader)
     > true_time(truth, log, sections[index].slices, rival)
 
+  // The leader had no less than its least.
   time_is_bounded(truth, log, sections[index].slices, leader)
+
+  // The rival had no more than its most.
   time_is_bounded(truth, log, sections[index].slices, rival)
 }
 
@@ -94,7 +97,6 @@ proof fn slice_is_bounded(truth: Grid, log: Grid, station: Int, slice: Int) {
     true_time_in(truth, log, slice, station) == 0
   }
 
-  prove start_of(log, slice + 1) == start_of(log, slice) + log.seconds[slice]
   prove every now in start_of(log, slice)..start_of(log, slice + 1) {
     if truth.is_longest(station, now) {
       is_longest_if(log, station, slice, :working, :waiting)
@@ -200,8 +202,8 @@ pub proof fn full_log_leaves_no_doubt(analysis: Analysis, sections: [Section], i
     least(analysis.grid, section.slices, station) == tally.sole + tally.shifting
       and most(analysis.grid, section.slices, station) == tally.sole + tally.shifting
   } by {
-    guesses_change_nothing(analysis, section.slices, station, :waiting, :working)
-    guesses_change_nothing(analysis, section.slices, station, :working, :waiting)
+    guesses_change_nothing(analysis, section.slices, station, :waiting, :working)  // the least
+    guesses_change_nothing(analysis, section.slices, station, :working, :waiting)  // the most
   }
 }
 
@@ -223,10 +225,5 @@ proof fn guesses_change_nothing(
 
   prove every row in analysis.grid.states {
     filled_in(row, own) == row and filled_in(row, others) == row
-  }
-
-  prove every slice in chosen {
-    is_longest_if(analysis.grid, station, slice, own, others)
-      == analysis.grid.is_longest(station, slice)
   }
 }

@@ -84,5 +84,5 @@ the sentences above the tables, and printing. The CSV totals and the printed dou
 with a second-by-second model on generated factories, and the built program has to find the slow arm
 in a simulated line.
 
-The whole log is held in memory. A simulated year of eight arms, 11 million rows, took 7 seconds and
-0.9 GB.
+The whole log is held in memory. A simulated year of eight arms, 11 million rows, took 0.9 GB, and
+9 seconds for the report or 7 for CSV.

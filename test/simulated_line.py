@@ -1,5 +1,6 @@
 #!/usr/bin/env python3
 """Simulates a line in which each product has one slow station, and checks that $PROGRAM finds it.
+Then the slow stations' loggers drop out, and each verdict has to stay the same or be doubted.
 
 The line has eight arms with no buffers between them, and runs two shifts a day. An argument sets
 the number of days.
@@ -56,6 +57,19 @@ def state_rows(shifts):
             yield after(start, SHIFT), name, "unlogged"
 
 
+def with_dropouts(rows):
+    """Leaves about one cycle an hour unlogged, at each slow station."""
+    for time, name, state in rows:
+        is_lost = name in SLOW_STATION.values() and state == "working" and random.random() < 1 / 90
+        yield time, name, "unlogged" if is_lost else state
+
+
+def main_bottlenecks():
+    run = subprocess.run([os.environ["PROGRAM"], "."], capture_output=True, text=True)
+    assert run.returncode == 0 and not run.stderr, run.stderr
+    return [line for line in run.stdout.splitlines() if line.startswith("Main bottleneck: ")]
+
+
 random.seed(1)
 shifts = [
     (datetime(2027, 3, 15, hour) + timedelta(days=day), shift, random.choice(list(SLOW_STATION)))
@@ -87,3 +101,12 @@ for scope in ["all", "product", "shift", "product_shift"]:
 for product, slow in SLOW_STATION.items():
     section = [row for row in rows if row["scope"] == "product" and row["product"] == product]
     assert max(section, key=lambda row: int(row["bottleneck"]))["station"] == slow, section
+
+fully_logged = main_bottlenecks()
+assert fully_logged and not any("unlogged" in line for line in fully_logged), fully_logged
+
+os.replace("states.csv", "full.csv")
+with open("full.csv", newline="") as file:
+    write("states.csv", with_dropouts(csv.reader(file)))
+for truth, printed in zip(fully_logged, main_bottlenecks(), strict=True):
+    assert printed == truth or printed.endswith("could hide another."), (truth, printed)

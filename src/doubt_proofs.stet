@@ -2,10 +2,9 @@
 import ./analysis { Analysis }
 import ./bounds { filled_in, is_longest_if, least, most, stretch_if, time_if }
 import ./roles { Grid }
-import ./sections { Section }
+import ./sections { Section, sections_of }
 import ./states { State }
 import ./stretches { weight_before, weight_from }
-import ./summary { summarize }
 import ./verdict { verdicts_of }
 
 // How many scheduled seconds come before a slice.
@@ -188,11 +187,7 @@ spec fn is_fully_logged(log: Grid) -> Bool {
 // Where no scheduled second is unlogged, no leader is doubted.
 pub proof fn full_log_leaves_no_doubt(analysis: Analysis, sections: [Section], index: Size) {
   require is_fully_logged(analysis.grid), index < sections.size
-  require every section in sections {
-    every slice in section.slices { slice < analysis.grid.seconds.size }
-  }
-
-  require sections[index].summary == summarize(analysis, sections[index].slices)
+  require sections_of(analysis) returns _, identical(sections, sections_of(analysis))
   claim if verdicts_of(analysis.grid, sections) returns verdicts {
     verdicts[index] is not :doubtful(_)
   }

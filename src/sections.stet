@@ -8,6 +8,46 @@ pub type Scope = everything | product(Text?) | shift(Text) | product_in_shift(Sl
 // `slices` has the positions of the slices that the summary counts.
 pub data Section { scope: Scope, slices: List<Size>, summary: Summary }
 
+// A second with this shift and product belongs in the section.
+pub spec fn Scope.includes(self, slot: Slot) -> Bool {
+  match self {
+    :everything => true
+    :product(product) => slot.product == product
+    :shift(shift) => slot.shift == shift
+    :product_in_shift(both) => slot.product == both.product and slot.shift == both.shift
+  }
+}
+
+spec fn slot_at(analysis: Analysis, slice: Int) -> Slot {
+  require 0 <= slice < analysis.slices.spans.size
+
+  analysis.periods.spans[analysis.slices.spans[slice].value].value
+}
+
+// Those of the first `count` slices that belong in a section.
+spec fn slices_in(analysis: Analysis, scope: Scope, count: Int) -> [Int] {
+  require count <= analysis.slices.spans.size
+
+  range_list(0, count).filter(slice => scope.includes(slot_at(analysis, slice)))
+}
+
+// The section has each slice of its scope once and no other, and its summary is of those slices.
+pub spec fn Section.is_part_of(self, analysis: Analysis) -> Bool {
+  @slices.size > 0
+    and @slices == slices_in(analysis, @scope, analysis.slices.spans.size)
+    and @summary.is_total_of(analysis, @slices)
+}
+
+spec fn has_section(sections: [Section], scope: Scope) -> Bool {
+  any section in sections { section.scope == scope }
+}
+
+spec fn has_no_scope_twice(sections: [Section]) -> Bool {
+  every later in 0..sections.size {
+    every earlier in 0..later { sections[earlier].scope != sections[later].scope }
+  }
+}
+
 type Grouping = whole | by_product | by_shift | by_product_and_shift
 
 fn Grouping.scope_of(self, slot: Slot) -> Scope {
@@ -19,19 +59,83 @@ fn Grouping.scope_of(self, slot: Slot) -> Scope {
   }
 }
 
+spec fn Grouping.has_scope(self, scope: Scope) -> Bool {
+  match self {
+    :whole => scope is :everything
+    :by_product => scope is :product(_)
+    :by_shift => scope is :shift(_)
+    :by_product_and_shift => scope is :product_in_shift(_)
+  }
+}
+
 // The sections are in the order that they first appear in the schedule.
 fn sections_by(analysis: Analysis, grouping: Grouping) -> List<Section> {
+  claim every section in result { section.is_part_of(analysis) }
+  claim every section in result { grouping.has_scope(section.scope) }
+  claim has_no_scope_twice(result)
+  claim every slice in 0..analysis.slices.spans.size {
+    has_section(result, grouping.scope_of(slot_at(analysis, slice)))
+  }
+
   slices = analysis.slices.spans
   positions = List.filled_by(slices.size, slice => Size(slice))
   groups = positions.group_by(slice => grouping.scope_of(analysis.slot(slices[slice])))
-  groups.map((scope, chosen) => Section {
-    scope,
-    slices: chosen,
-    summary: summarize(analysis, chosen),
-  })
+  var sections = List<Section>()
+  for scope, chosen in groups {
+    invariant every section in sections { section.is_part_of(analysis) }
+    invariant every section in sections { grouping.has_scope(section.scope) }
+    invariant every section in sections {
+      groups.has(section.scope) and not _rest.has(section.scope)
+    }
+
+    invariant has_no_scope_twice(sections)
+    invariant every other, _ in groups { _rest.has(other) or has_section(sections, other) }
+
+    prove chosen
+      == positions.filter(slice => grouping.scope_of(analysis.slot(slices[slice])) == scope)
+    prove grouping.scope_of(slot_at(analysis, chosen[0])) == scope
+    prove grouping.has_scope(scope)
+    proof filter_same(
+      positions,
+      slice => grouping.scope_of(analysis.slot(slices[slice])) == scope,
+      slice => scope.includes(slot_at(analysis, slice)),
+    )
+    proof positions_are_a_range(analysis, scope, positions)
+    prove chosen == slices_in(analysis, scope, slices.size)
+    sections.push(Section { scope, slices: chosen, summary: summarize(analysis, chosen) })
+  }
+
+  sections
 }
 
 // The first section covers everything. There are none if no time is scheduled.
 pub fn sections_of(analysis: Analysis) -> List<Section> {
-  Grouping.all.flat_map(grouping => sections_by(analysis, grouping))
+  claim every section in result { section.is_part_of(analysis) }
+  claim if result.first() is some(first) { first.scope is :everything }
+
+  // No section comes twice, and each slice has one of every kind to be counted in.
+  claim has_no_scope_twice(result)
+  claim every slice in 0..analysis.slices.spans.size {
+    slot = slot_at(analysis, slice)
+    has_section(result, :everything)
+      and has_section(result, :product(slot.product))
+      and has_section(result, :shift(slot.shift))
+      and has_section(result, :product_in_shift(slot))
+  }
+
+  sections_by(analysis, :whole)
+    + sections_by(analysis, :by_product)
+    + sections_by(analysis, :by_shift)
+    + sections_by(analysis, :by_product_and_shift)
+}
+
+proof fn positions_are_a_range(analysis: Analysis, scope: Scope, positions: [Size]) {
+  require positions.size <= analysis.slices.spans.size,
+    every index, slice in positions { slice == index }
+  claim positions.filter(slice => scope.includes(slot_at(analysis, slice)))
+    == slices_in(analysis, scope, positions.size)
+
+  if positions.size > 0 {
+    positions_are_a_range(analysis, scope, positions[..positions.size - 1])
+  }
 }

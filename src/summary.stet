@@ -113,12 +113,17 @@ pub type Summary {
   claim every tally in @tallies { tally.adds_up_to(@scheduled) }
   claim every tally in @tallies { tally.is_blamed_only_while_active() }
 
+pub spec fn Summary.is_total_of(self, analysis: Analysis, chosen: [Size]) -> Bool {
+  (every slice in chosen { slice < analysis.grid.seconds.size })
+    and @scheduled == chosen.sum(slice => analysis.grid.seconds[slice])
+    and @tallies.size == analysis.roles.size
+    and every station, tally in @tallies { is_tally_of(tally, analysis, station, chosen) }
+}
+
 // `chosen` has the positions of the slices to count.
 pub fn summarize(analysis: Analysis, chosen: [Size]) -> Summary {
   require every slice in chosen { slice < analysis.grid.seconds.size }
-  claim result.scheduled == chosen.sum(slice => analysis.grid.seconds[slice])
-  claim result.tallies.size == analysis.roles.size
-  claim every station, tally in result.tallies { is_tally_of(tally, analysis, station, chosen) }
+  claim result.is_total_of(analysis, chosen)
 
   var scheduled = 0, no_bottleneck = 0, partly_unlogged = 0
   for slice in chosen {

@@ -27,6 +27,9 @@ spec fn slot_at(analysis: Analysis, slice: Int) -> Slot {
 // Those of the first `count` slices that belong in a section.
 spec fn slices_in(analysis: Analysis, scope: Scope, count: Int) -> [Int] {
   require count <= analysis.slices.spans.size
+  claim every later in 0..result.size {
+    every earlier in 0..later { result[earlier] < result[later] }
+  }
 
   range_list(0, count).filter(slice => scope.includes(slot_at(analysis, slice)))
 }
@@ -38,7 +41,7 @@ pub spec fn Section.is_part_of(self, analysis: Analysis) -> Bool {
     and @summary.is_total_of(analysis, @slices)
 }
 
-spec fn has_section(sections: [Section], scope: Scope) -> Bool {
+pub spec fn has_section(sections: [Section], scope: Scope) -> Bool {
   any section in sections { section.scope == scope }
 }
 

@@ -22,7 +22,7 @@ pub fn Tally.bottleneck(self) -> Int { @sole + @shifting }
 
 pub fn Tally.lost(self) -> Int { @waiting + @blocked + @down + @changeover }
 
-spec fn Tally.seconds_in(self, state: State) -> Int {
+pub spec fn Tally.seconds_in(self, state: State) -> Int {
   match state {
     :working => @working
     :waiting => @waiting

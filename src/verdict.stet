@@ -11,15 +11,38 @@ pub type Verdict =
   | clear(Int)
   | doubtful(Int)  // It leads as logged, but the unlogged time could hide another winner.
 
+spec fn logged_time(summary: Summary, station: Int) -> Int {
+  require 0 <= station < summary.tallies.size
+
+  summary.tallies[station].sole + summary.tallies[station].shifting
+}
+
+// The station has been the bottleneck, and no other has been for longer.
+spec fn has_most_time(summary: Summary, station: Int) -> Bool {
+  0 <= station < summary.tallies.size
+    and logged_time(summary, station) > 0
+    and every other in 0..summary.tallies.size {
+      logged_time(summary, other) <= logged_time(summary, station)
+    }
+}
+
+// The verdict names exactly the stations with the most logged time, in the line's order.
+spec fn Verdict.names_the_leaders(self, summary: Summary) -> Bool {
+  count = summary.tallies.size
+  match self {
+    :nobody => every station in 0..count { logged_time(summary, station) <= 0 }
+    :tie(tied) => tied.size >= 2
+      and tied == range_list(0, count).filter(station => has_most_time(summary, station))
+    :clear(leader) | :doubtful(leader) => has_most_time(summary, leader)
+      and every rival in 0..count {
+        rival == leader or logged_time(summary, rival) < logged_time(summary, leader)
+      }
+  }
+}
+
 fn verdict_of(summary: Summary, bounds: [Bounds]) -> Verdict {
   require bounds.size == summary.tallies.size
-  claim (result is :nobody) == summary.tallies.all(tally => tally.bottleneck() <= 0)
-  claim if result is :clear(winner) | :doubtful(winner) {
-    every station, tally in summary.tallies {
-      station == winner or tally.bottleneck() < summary.tallies[winner].bottleneck()
-    }
-  }
-
+  claim result.names_the_leaders(summary)
   claim if result is :clear(winner) | :doubtful(winner) {
     0 <= winner < bounds.size
       and (result is :clear(_)) == every rival in 0..bounds.size {
@@ -33,7 +56,17 @@ fn verdict_of(summary: Summary, bounds: [Bounds]) -> Verdict {
   stations = List.filled_by(times.size, station => station)
   rivals = stations.filter(station => station != leader)
   if rivals.any(rival => times[rival] == times[leader]) {
-    return :tie(stations.filter(station => times[station] == times[leader]))
+    tied = stations.filter(station => times[station] == times[leader])
+    prove stations[leader] == leader
+    prove tied.has(leader)
+    prove any rival in tied { rival != leader }
+    prove stations == range_list(0, times.size)
+    prove every station in stations {
+      (times[station] == times[leader]) == has_most_time(summary, station)
+    }
+
+    prove tied == stations.filter(station => has_most_time(summary, station))
+    return :tie(tied)
   }
 
   is_certain = rivals.all(rival => bounds[leader].least > bounds[rival].most)
@@ -50,6 +83,7 @@ spec fn is_beyond_doubt(grid: Grid, chosen: [Size], leader: Int) -> Bool {
 // section can cut a stretch that reaches into another.
 pub fn verdicts_of(grid: Grid, sections: [Section]) -> List<Verdict> {
   claim result.size == sections.size
+  claim every index, found in result { found.names_the_leaders(sections[index].summary) }
   claim every index, found in result {
     if found is :clear(leader) | :doubtful(leader) {
       0 <= leader < grid.states.size

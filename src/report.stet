@@ -1,14 +1,15 @@
 // Goes from the five files' contents to the finished report, without using any ports.
 import csv
 import zone { Zone }
-import ./analysis { analyze }
+import ./analysis { Analysis, analyze }
 import ./csv_report
 import ./plan_files
+import ./schedule { Schedule }
 import ./sections { sections_of }
 import ./sheet { Sheet }
 import ./silences { Trust }
 import ./state_log
-import ./states { history_of }
+import ./states { Change, History, is_in_order, state_at }
 import ./text_report
 
 pub data Sheets { line: Sheet, shifts: Sheet, breaks: Sheet, runs: Sheet, states: Sheet }
@@ -24,13 +25,50 @@ pub data Settings {
 
 pub data Report { text: Text, warnings: List<Text> }
 
+// A row says that the station was active, and the options don't rule out that it still was.
+spec fn is_vouched_for(rows: [Change], second: Int, trust: Trust) -> Bool {
+  (any row in rows {
+    row.state.is_active
+      and row.second <= second
+      and if trust.max_silence is some(limit) { second < row.second + limit }
+  })
+    and ((any row in rows { second < row.second })
+      or (trust.logged_until is some(end) and second < end))
+}
+
+// This leaves the logs with the options applied, as the warnings need them.
+fn analyze_logs(schedule: Schedule, edit logs: List<List<Change>>, trust: Trust) -> Analysis {
+  proved require every rows in logs { is_in_order(rows) }
+  claim result.roles.size == (old logs).size
+
+  // What the options drop is unlogged in the grid, which the totals and the doubts are made from.
+  claim every station, rows in old logs {
+    every index, slice in result.slices.spans {
+      every second in slice.start..slice.end {
+        result.grid.states[station][index] == trust.state_in(rows, second)
+      }
+    }
+  }
+
+  // Nobody is blamed once they've been silent for too long, or after their log has ended.
+  claim every station, rows in old logs {
+    every index, slice in result.slices.spans {
+      every second in slice.start..slice.end {
+        if result.roles[station][index] is not :bystander { is_vouched_for(rows, second, trust) }
+      }
+    }
+  }
+
+  var histories = List<History>()
+  for edit changes in logs { histories.push(trust.history(edit changes)) }
+  analyze(schedule, histories)
+}
+
 pub fn make(sheets: Sheets, settings: Settings) -> Report {
   stations = plan_files.read_line(sheets.line)
   schedule = plan_files.read_schedule(sheets.shifts, sheets.breaks, sheets.runs, settings.local)
   var logs = state_log.read_changes(sheets.states, stations, settings.local)
-  for edit changes in logs { settings.trust.apply(edit changes) }
-
-  analysis = analyze(schedule, logs.map(changes => history_of(changes)))
+  analysis = analyze_logs(schedule, edit logs, settings.trust)
   if analysis.periods.spans.is_empty() { fail sheets.shifts.error(1, "no time is scheduled") }
 
   var warnings = List<Text>()

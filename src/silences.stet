@@ -3,7 +3,7 @@
 import zone { Zone }
 import ./local_time { minutes }
 import ./schedule { Slot }
-import ./states { Change }
+import ./states { Change, History, State, history_of, is_in_order, state_at }
 import ./timeline { Second, Timeline }
 
 pub data Trust {
@@ -11,7 +11,46 @@ pub data Trust {
   max_silence: Int? = none,      // No real state lasts more seconds than this.
 }
 
-pub fn Trust.apply(self, edit changes: List<Change>) {
+// What a station's rows, as they were read, say that it was doing at this second.
+pub spec fn Trust.state_in(self, rows: [Change], second: Int) -> State {
+  latest = rows.find_last_where(row => row.second <= second) else return :unlogged
+  known_end = if latest + 1 < rows.size { some(rows[latest + 1].second) } else { @logged_until }
+  end = known_end else return :unlogged
+  if second >= end { return :unlogged }
+  if @max_silence is some(limit) and end - rows[latest].second > limit { return :unlogged }
+  rows[latest].state
+}
+
+// Applies the options to a station's changes, and returns the history that they then give.
+pub fn Trust.history(self, edit changes: List<Change>) -> History {
+  proved require is_in_order(changes)
+  claim every second: Int { state_at(result, second) == @state_in(old changes, second) }
+
+  @apply(edit changes)
+  history_of(changes)
+}
+
+fn Trust.apply(self, edit changes: List<Change>) {
+  claim changes.size
+    == (old changes).size
+      + if @logged_until is some(end) and (old changes).last() is some(last) and last.second < end {
+        1
+      } else {
+        0
+      }
+
+  claim every index, row in old changes { changes[index].second == row.second }
+  claim if changes.size > (old changes).size { changes[changes.size - 1].second == @logged_until }
+  claim every next in 1..changes.size {
+    changes[next - 1].state
+      == if @max_silence is some(limit)
+          and changes[next].second - changes[next - 1].second > limit {
+            State.unlogged
+          } else {
+            (old changes)[next - 1].state
+          }
+  }
+
   if @logged_until is some(end) and changes.last() is some(last) and last.second < end {
     changes.push(Change { second: end, state: :unlogged })
   }

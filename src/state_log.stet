@@ -3,7 +3,7 @@ import unicode
 import zone { Zone }
 import ./local_time { second_of }
 import ./sheet { Row, Sheet }
-import ./states { Change, State }
+import ./states { Change, State, is_in_order }
 
 data Entry { moment: Moment, state: State, line: Int }
 
@@ -18,6 +18,14 @@ fn read_state(row: Row) -> State {
 // Rows with the same time happened in the order that they're written. That can't be assumed of a
 // station whose rows are out of order, as in an export that has the newest first.
 fn put_in_order(edit entries: List<Entry>, sheet: Sheet) {
+  claim every later in 0..entries.size {
+    every earlier in 0..later {
+      entries[earlier].moment.micros() <= entries[later].moment.micros()
+    }
+  }
+
+  claim is_permutation(entries, old entries)
+
   if entries.map(entry => entry.moment).is_sorted() { return }
   entries.sort_by_int(entry => entry.moment.micros())
   for next in 1..entries.size {
@@ -33,6 +41,10 @@ fn put_in_order(edit entries: List<Entry>, sheet: Sheet) {
 
 // Returns each station's changes, oldest first.
 pub fn read_changes(sheet: Sheet, stations: [Text], local: Zone) -> List<List<Change>> {
+  claim if succeeds {
+    result.size == stations.size and every changes in result { is_in_order(changes) }
+  }
+
   keys = stations.map(name => unicode.name_key(name))
   var logs = List.filled(stations.size, List<Entry>())
   sheet.each_row(["time", "station", "state"], row => {

@@ -21,6 +21,12 @@ pub spec fn state_at(history: History, second: Int) -> State {
 
 pub data Change { second: Second, state: State }
 
+pub spec fn is_in_order(changes: [Change]) -> Bool {
+  every later in 0..changes.size {
+    every earlier in 0..later { changes[earlier].second <= changes[later].second }
+  }
+}
+
 // A state lasts until the station's next change. The last one has no known end, so it isn't
 // counted: a logger that died in the middle of a cycle would otherwise make the longest stretch.
 pub fn history_of(changes: [Change]) -> History {

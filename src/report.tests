@@ -1,153 +1,74 @@
-// Compares the whole program, from CSV text to its report, with a slow model that looks at one
-// second at a time. The model calls none of the program's code.
+// Compares the whole program, from CSV text to its report, with the model.
+import ./model { Case, Mark, Name, Tick, guessed, scopes_of, sole_leader, time_if }
 import ./sheet { InputError }
 
-type Mark = working | waiting | blocked | down | changeover | unlogged
-type Name = a | b
+fn second_at(case: Case, tick: Int) -> Int { 1_800_000_000 + tick * case.tick_seconds }
 
-// One second at a factory with three stations. A station with no mark logs nothing then.
-data Tick { shift: Name?, is_break: Bool, product: Name?, marks: [Mark?; 3] }
+fn stamp(case: Case, tick: Int) -> Text { "{Moment.from_seconds(second_at(case, tick))}" }
 
-fn stamp(second: Int) -> Text { "{Moment.from_seconds(1_800_000_000 + second)}" }
-
-// Joins the seconds that have the same name into one row.
-fn span_sheet(column: Str, names: [Name?]) -> Sheet {
+// Joins the ticks that have the same name into one row.
+fn span_sheet(case: Case, column: Str, name_of: fn(Tick) -> Name?) -> Sheet {
+  names = case.ticks.map(name_of)
   var text = "{column},start,end\n", start = 0
-  for second, found in names {
-    end = second + 1
+  for now, found in names {
+    end = now + 1
     if end < names.size and names[end] == found { continue }
-    if found is some(name) { text.add("{name.name},{stamp(start)},{stamp(end)}\n") }
+    if found is some(name) {
+      text.add("{name.name},{stamp(case, start)},{stamp(case, end)}\n")
+    }
+
     start = end
   }
 
   Sheet { name: column, text }
 }
 
-fn sheets_of(ticks: [Tick]) -> Sheets {
+fn sheets_of(case: Case) -> Sheets {
   var log = "time,station,state\n"
-  for second, tick in ticks {
+  for now, tick in case.ticks {
     for station, found in tick.marks {
-      if found is some(mark) { log.add("{stamp(second)},s{station},{mark.name}\n") }
+      if found is some(mark) { log.add("{stamp(case, now)},s{station},{mark.name}\n") }
     }
   }
 
   Sheets {
     line: Sheet { name: "line", text: "station\ns0\ns1\ns2\n" },
-    shifts: span_sheet("shift", ticks.map(tick => tick.shift)),
-    breaks: span_sheet("break", ticks.map(tick => if tick.is_break { some(Name.a) } else { none })),
-    runs: span_sheet("product", ticks.map(tick => tick.product)),
+    shifts: span_sheet(case, "shift", tick => tick.shift),
+    breaks: span_sheet(case, "break", tick => if tick.is_break { some(Name.a) } else { none }),
+    runs: span_sheet(case, "product", tick => tick.product),
     states: Sheet { name: "states", text: log },
   }
 }
 
-data Scheduled { shift: Text, product: Text, marks: List<Mark> }
-
-fn mark_at(ticks: [Tick], station: Int, second: Int) -> Mark {
-  if ticks[second + 1..].all(tick => tick.marks[station] is none) { return :unlogged }
-  ticks[..second + 1].filter_map(tick => tick.marks[station]).last() else :unlogged
-}
-
-fn scheduled_seconds(ticks: [Tick]) -> List<Scheduled> {
-  var seconds = List<Scheduled>()
-  for second, tick in ticks {
-    if tick.shift is some(shift) and not tick.is_break {
-      marks = List.filled_by(3, station => mark_at(ticks, station, second))
-      seconds.push(Scheduled { shift: shift.name, product: tick.product?.name else "", marks })
-    }
+fn report_on(case: Case, format: Format) -> Report {
+  trust = Trust {
+    logged_until: case.logged_until.map(tick => second_at(case, tick)),
+    max_silence: case.max_silence,
   }
 
-  seconds
+  make(sheets_of(case), Settings { local: Zone.new_utc(), trust, format })
 }
 
-// Returns the positions of the seconds in the station's active stretch.
-fn stretch(seconds: [Scheduled], station: Int, now: Int) -> List<Int> {
-  active = seconds.map(second => second.marks[station] is :working | :down | :changeover)
-  if not active[now] { return [] }
-  var first = now, end = now
-  while first > 0 and active[first - 1] { first -= 1 }
-  while end < active.size and active[end] { end += 1 }
-  List.filled_by(end - first, offset => first + offset)
-}
-
-fn leads(seconds: [Scheduled], station: Int, now: Int) -> Bool {
-  length = stretch(seconds, station, now).size
-  length > 0 and [0, 1, 2].all(other => stretch(seconds, other, now).size <= length)
-}
-
-fn has_turn(seconds: [Scheduled], station: Int, now: Int) -> Bool {
-  stretch(seconds, station, now).any(then => leads(seconds, station, then))
-}
-
-// Says which of the CSV's columns this second is counted in.
-fn columns_at(seconds: [Scheduled], station: Int, now: Int) -> List<Bool> {
-  mark = seconds[now].marks[station]
-  leaders = [0, 1, 2].filter(other => leads(seconds, other, now))
-  turns = [0, 1, 2].filter(other => has_turn(seconds, other, now))
-  is_leader = leaders.has(station)
-  var columns: List<Bool> = [
-    true,
-    is_leader,
-    is_leader and turns.size == 1,
-    is_leader and turns.size > 1,
-  ]
-  columns.push(turns.has(station) and not is_leader)
-  columns.append(Mark.all.map(other => other == mark))
-  columns.push(mark is not :working and mark is not :unlogged)
-  columns.push(
-    leaders.any(
-      leader => (mark is :waiting and leader < station) or (mark is :blocked and leader > station)
-    )
-  )
-  columns
-}
-
-fn scopes_of(second: Scheduled) -> List<Text> {
-  [
-    "all,,",
-    "product,{second.product},",
-    "shift,,{second.shift}",
-    "product_shift,{second.product},{second.shift}",
-  ]
-}
-
-fn model_rows(ticks: [Tick]) -> List<Text> {
-  seconds = scheduled_seconds(ticks)
-  var totals = Map<Text, List<Int>>()
-  for now, second in seconds {
-    for station in 0..3 {
-      columns = columns_at(seconds, station, now)
-      for scope in scopes_of(second) {
-        edit row = totals.get_or_insert("{scope},s{station}", List.filled(columns.size, 0))
-        for column, counts in columns {
-          if counts { row[column] += 1 }
-        }
-      }
-    }
-  }
-
-  totals.map((key, row) => key + row.map(total => ",{total}").join(""))
-}
-
-fn expect_model(ticks: [Tick]) {
-  expected = model_rows(ticks)
-  settings = Settings { local: Zone.new_utc(), format: :csv }
+fn expect_model(case: Case) {
+  expected = case.csv_rows()
   if expected.is_empty() {
-    expect make(sheets_of(ticks), settings) fails InputError { problem: "no time is scheduled", .. }
+    expect report_on(case, :csv) fails InputError { problem: "no time is scheduled", .. }
     return
   }
 
-  output = make(sheets_of(ticks), settings).text
+  output = report_on(case, :csv).text
   expect output.lines()[1..].sorted().join("\n") == expected.sorted().join("\n")
 }
 
-test "any schedule matches the model" (ticks: List<Tick>) { expect_model(ticks) }
+test "any schedule matches the model" (ticks: List<Tick>) { expect_model(Case { ticks }) }
 
 // Most seconds of a generated schedule are off or in a break, which leaves few long stretches.
 test "one unbroken shift matches the model" (seconds: [[Mark?; 3]; 24]) {
-  expect_model(seconds.map(marks => Tick { shift: :a, is_break: false, product: :a, marks }))
+  ticks = seconds.map(marks => Tick { shift: :a, is_break: false, product: :a, marks })
+  expect_model(Case { ticks })
 }
 
-// The rest is about the text report's verdicts. It draws long states with short dropouts in them.
+// A Factory has long states with short dropouts in them.
 type Station = Int where 0 <= it < 3
 type SpellLength = Int where 1 <= it <= 6
 type DropoutLength = Int where 0 <= it <= 3
@@ -184,52 +105,26 @@ fn ticks_of(factory: Factory) -> List<Tick> {
   ticks
 }
 
-// Puts a guess, by station and second, in place of each unlogged mark.
-fn guessed(seconds: [Scheduled], guess: fn(Int, Int) -> Mark) -> List<Scheduled> {
-  var filled = copy seconds
-  for now, edit second in filled {
-    for station, edit mark in second.marks {
-      if mark is :unlogged { mark = guess(station, now) }
-    }
-  }
-
-  filled
-}
-
-fn bottleneck_time(seconds: [Scheduled], scope: Text, station: Int) -> Int {
-  List
-    .filled_by(seconds.size, now => now)
-    .count(now => scopes_of(seconds[now]).has(scope) and leads(seconds, station, now))
-}
-
-fn sole_leader(seconds: [Scheduled], scope: Text) -> Int? {
-  times = [0, 1, 2].map(station => bottleneck_time(seconds, scope, station))
-  times.find_where(time => times.count(other => other >= time) == 1)
-}
-
 // Returns each section's scope, and what the text report says that its main bottleneck is.
-fn printed_verdicts(ticks: [Tick]) -> List<(Text, Text)> {
-  seconds = scheduled_seconds(ticks)
+fn printed_verdicts(case: Case) -> List<(Text, Text)> {
+  seconds = case.scheduled()
   if seconds.is_empty() { return [] }
   var scopes = List<Text>()
   for grouping in 0..4 {
     for second in seconds { scopes.push_unique(scopes_of(second)[grouping]) }
   }
 
-  output = make(sheets_of(ticks), Settings { local: Zone.new_utc() }).text
+  output = report_on(case, :text).text
   verdicts = output.lines().filter_map(line => line.strip_prefix("Main bottleneck: "))
   expect verdicts.size == scopes.size
   List.filled_by(scopes.size, index => (scopes[index], "{verdicts[index]}"))
 }
 
-test "a station that's named plainly leads alone, whatever went unlogged" (
-  factory: Factory,
-  guesses: [[[Bool; 3]; 5]; 4],
-) {
-  ticks = ticks_of(factory)
-  verdicts = printed_verdicts(ticks)
+// Each guess says who was active in an unlogged tick, and repeats after five ticks.
+fn expect_plain_leaders_lead(case: Case, guesses: [[[Bool; 3]; 5]]) {
+  verdicts = printed_verdicts(case)
   for is_active in guesses {
-    truth = guessed(scheduled_seconds(ticks), (station, now) => {
+    truth = guessed(case.scheduled(), (station, now) => {
       if is_active[now % is_active.size][station] { :down } else { :blocked }
     })
 
@@ -241,14 +136,16 @@ test "a station that's named plainly leads alone, whatever went unlogged" (
   }
 }
 
-fn time_if(seconds: [Scheduled], scope: Text, station: Int, own: Mark, others: Mark) -> Int {
-  supposed = guessed(seconds, (whose, _) => if whose == station { own } else { others })
-  bottleneck_time(supposed, scope, station)
+test "a station that's named plainly leads alone, whatever went unlogged" (
+  factory: Factory,
+  guesses: [[[Bool; 3]; 5]; 4],
+) {
+  expect_plain_leaders_lead(Case { ticks: ticks_of(factory) }, guesses)
 }
 
-fn expect_model_doubts(ticks: [Tick]) {
-  seconds = scheduled_seconds(ticks)
-  for (scope, printed) in printed_verdicts(ticks) {
+fn expect_model_doubts(case: Case) {
+  seconds = case.scheduled()
+  for (scope, printed) in printed_verdicts(case) {
     leader = sole_leader(seconds, scope) else {
       expect printed.ends_with(", in a tie.") or printed.starts_with("none, ")
       continue
@@ -265,9 +162,61 @@ fn expect_model_doubts(ticks: [Tick]) {
 }
 
 test "the doubts match the model's on any schedule" (ticks: List<Tick>) {
-  expect_model_doubts(ticks)
+  expect_model_doubts(Case { ticks })
 }
 
 test "the doubts match the model's when dropouts are short" (factory: Factory) {
-  expect_model_doubts(ticks_of(factory))
+  expect_model_doubts(Case { ticks: ticks_of(factory) })
+}
+
+// A log that only has its changes, and may stop early, gives the two options something to do.
+type TickLength = second | odd | third_of_hour
+type TickCount = Int where 0 <= it <= 12
+type LogEnd = Int where 0 <= it <= 40
+
+data Silences {
+  tick_length: TickLength,
+  stops_early_by: [TickCount; 3],
+  logged_until: LogEnd?,
+  max_silence: TickCount?,
+  is_second_short: Bool,  // The limit is a second under a whole number of ticks.
+}
+
+fn with_silences(ticks: [Tick], silences: Silences) -> Case {
+  var terse = copy ticks
+  for now, edit tick in terse {
+    for station in 0..3 {
+      is_repeat = now > 0 and ticks[now - 1].marks[station] == ticks[now].marks[station]
+      has_stopped = now >= ticks.size - silences.stops_early_by[station]
+      if is_repeat or has_stopped { tick.marks[station] = none }
+    }
+  }
+
+  tick_seconds = match silences.tick_length {
+    :second => 1
+    :odd => 37
+    :third_of_hour => 1200
+  }
+
+  shortfall = if silences.is_second_short { 1 } else { 0 }
+  Case {
+    ticks: terse,
+    tick_seconds,
+    logged_until: silences.logged_until.map(tick => Int(tick)),
+    max_silence: silences.max_silence.map(count => (count + 2) * tick_seconds - shortfall),
+  }
+}
+
+test "the options for silences match the model" (factory: Factory, silences: Silences) {
+  case = with_silences(ticks_of(factory), silences)
+  expect_model(case)
+  expect_model_doubts(case)
+}
+
+test "a station that's named plainly leads alone, whatever the options dropped" (
+  factory: Factory,
+  silences: Silences,
+  guesses: [[[Bool; 3]; 5]; 4],
+) {
+  expect_plain_leaders_lead(with_silences(ticks_of(factory), silences), guesses)
 }

@@ -15,10 +15,18 @@ pub data Case {
   max_silence: Int? = none,   // This is in seconds.
 }
 
-pub data Scheduled { shift: Text, product: Text, marks: List<Mark> }
+pub fn Case.second_at(self, tick: Int) -> Int { 1_800_000_000 + tick * @tick_seconds }
+
+// The time at the start of a tick, as the program prints it.
+pub fn Case.time_at(self, tick: Int) -> Text {
+  "{Moment.from_seconds(@second_at(tick))}".replace("T", " ").replace(".000Z", "+00:00")
+}
+
+// `position` is among all the ticks. The product is empty between two runs.
+pub data Scheduled { position: Int, shift: Text, product: Text, marks: List<Mark> }
 
 // Returns the positions of the ticks at which the station has a row.
-fn Case.rows_of(self, station: Int) -> List<Int> {
+pub fn Case.rows_of(self, station: Int) -> List<Int> {
   List.filled_by(@ticks.size, now => now).filter(now => @ticks[now].marks[station] is not none)
 }
 
@@ -36,7 +44,12 @@ pub fn Case.scheduled(self) -> List<Scheduled> {
   for now, tick in @ticks {
     if tick.shift is some(shift) and not tick.is_break {
       marks = List.filled_by(3, station => @mark_at(station, now))
-      ticks.push(Scheduled { shift: shift.name, product: tick.product?.name else "", marks })
+      ticks.push(Scheduled {
+        position: now,
+        shift: shift.name,
+        product: tick.product?.name else "",
+        marks,
+      })
     }
   }
 
@@ -62,54 +75,93 @@ fn has_turn(ticks: [Scheduled], station: Int, now: Int) -> Bool {
   stretch(ticks, station, now).any(then => leads(ticks, station, then))
 }
 
-// Says which of the CSV's columns this tick is counted in.
-fn columns_at(ticks: [Scheduled], station: Int, now: Int) -> List<Bool> {
+pub fn leaders_at(ticks: [Scheduled], now: Int) -> List<Int> {
+  [0, 1, 2].filter(station => leads(ticks, station, now))
+}
+
+pub fn runners_up_at(ticks: [Scheduled], now: Int) -> List<Int> {
+  [0, 1, 2].filter(station => has_turn(ticks, station, now) and not leads(ticks, station, now))
+}
+
+// The CSV has all but the last three, in this order.
+pub type Column =
+  | scheduled
+  | bottleneck
+  | sole
+  | shifting
+  | runner_up
+  | working
+  | waiting
+  | blocked
+  | down
+  | changeover
+  | unlogged
+  | lost
+  | held_up
+  | stopped
+  | no_bottleneck
+  | partly_unlogged
+
+// Says which columns this tick is counted in.
+fn columns_at(ticks: [Scheduled], station: Int, now: Int) -> List<Column> {
   mark = ticks[now].marks[station]
-  leaders = [0, 1, 2].filter(other => leads(ticks, other, now))
-  turns = [0, 1, 2].filter(other => has_turn(ticks, other, now))
+  leaders = leaders_at(ticks, now)
+  runners_up = runners_up_at(ticks, now)
   is_leader = leaders.has(station)
-  var columns: List<Bool> = [
-    true,
-    is_leader,
-    is_leader and turns.size == 1,
-    is_leader and turns.size > 1,
-  ]
-  columns.push(turns.has(station) and not is_leader)
-  columns.append(Mark.all.map(other => other == mark))
-  columns.push(mark is not :working and mark is not :unlogged)
-  columns.push(
-    leaders.any(
+  is_overlap = leaders.size + runners_up.size > 1
+  Column.all.filter(column => match column {
+    :scheduled => true
+    :bottleneck => is_leader
+    :sole => is_leader and not is_overlap
+    :shifting => is_leader and is_overlap
+    :runner_up => runners_up.has(station)
+    :working | :waiting | :blocked | :down | :changeover | :unlogged => column.name == mark.name
+    :lost => mark is not :working and mark is not :unlogged
+    :held_up => leaders.any(
       leader => (mark is :waiting and leader < station) or (mark is :blocked and leader > station)
     )
-  )
-  columns
+    :stopped => is_leader and mark is not :working
+    :no_bottleneck => leaders.is_empty()
+    :partly_unlogged => ticks[now].marks.has(:unlogged)
+  })
 }
 
-pub fn scopes_of(tick: Scheduled) -> List<Text> {
+// A section's product or shift is none if it covers them all.
+pub data Scope { product: Text?, shift: Text? }
+
+fn scopes_of(tick: Scheduled) -> List<Scope> {
   [
-    "all,,",
-    "product,{tick.product},",
-    "shift,,{tick.shift}",
-    "product_shift,{tick.product},{tick.shift}",
+    Scope { product: none, shift: none },
+    Scope { product: tick.product, shift: none },
+    Scope { product: none, shift: tick.shift },
+    Scope { product: tick.product, shift: tick.shift },
   ]
 }
 
-pub fn Case.csv_rows(self) -> List<Text> {
+// `totals` has each station's seconds in each column.
+pub data Section { scope: Scope, totals: List<Map<Column, Int>> }
+
+pub fn Section.seconds(self, station: Int, column: Column) -> Int {
+  @totals[station].get(column) else 0
+}
+
+// Returns the sections of each kind in the order that they first appear.
+pub fn Case.sections(self) -> List<Section> {
   ticks = @scheduled()
-  var totals = Map<Text, List<Int>>()
-  for now, tick in ticks {
-    for station in 0..3 {
-      columns = columns_at(ticks, station, now)
-      for scope in scopes_of(tick) {
-        edit row = totals.get_or_insert("{scope},s{station}", List.filled(columns.size, 0))
-        for column, counts in columns {
-          if counts { row[column] += @tick_seconds }
-        }
+  counted =
+    List.filled_by(ticks.size, now => List.filled_by(3, station => columns_at(ticks, station, now)))
+  var sections = Map<Scope, List<Map<Column, Int>>>()
+  for kind in 0..4 {
+    for now, tick in ticks {
+      edit totals =
+        sections.get_or_insert(scopes_of(tick)[kind], List.filled(3, Map<Column, Int>()))
+      for station, columns in counted[now] {
+        for column in columns { totals[station].get_or_insert(column, 0) += @tick_seconds }
       }
     }
   }
 
-  totals.map((key, row) => key + row.map(total => ",{total}").join(""))
+  sections.map((scope, totals) => Section { scope, totals })
 }
 
 // Puts a guess, by station and tick, in place of each unlogged mark.
@@ -124,18 +176,18 @@ pub fn guessed(ticks: [Scheduled], guess: fn(Int, Int) -> Mark) -> List<Schedule
   filled
 }
 
-fn bottleneck_time(ticks: [Scheduled], scope: Text, station: Int) -> Int {
+fn bottleneck_time(ticks: [Scheduled], scope: Scope, station: Int) -> Int {
   List
     .filled_by(ticks.size, now => now)
     .count(now => scopes_of(ticks[now]).has(scope) and leads(ticks, station, now))
 }
 
-pub fn sole_leader(ticks: [Scheduled], scope: Text) -> Int? {
+pub fn sole_leader(ticks: [Scheduled], scope: Scope) -> Int? {
   times = [0, 1, 2].map(station => bottleneck_time(ticks, scope, station))
   times.find_where(time => times.count(other => other >= time) == 1)
 }
 
-pub fn time_if(ticks: [Scheduled], scope: Text, station: Int, own: Mark, others: Mark) -> Int {
+pub fn time_if(ticks: [Scheduled], scope: Scope, station: Int, own: Mark, others: Mark) -> Int {
   supposed = guessed(ticks, (whose, _) => if whose == station { own } else { others })
   bottleneck_time(supposed, scope, station)
 }

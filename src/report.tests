@@ -1,10 +1,9 @@
 // Compares the whole program, from CSV text to its report, with the model.
-import ./model { Case, Mark, Name, Tick, guessed, scopes_of, sole_leader, time_if }
+import ./model { Case, Mark, Name, Tick, guessed, sole_leader, time_if }
+import ./model_output { expected_timeline, expected_totals, stations, without_quotes }
 import ./sheet { InputError }
 
-fn second_at(case: Case, tick: Int) -> Int { 1_800_000_000 + tick * case.tick_seconds }
-
-fn stamp(case: Case, tick: Int) -> Text { "{Moment.from_seconds(second_at(case, tick))}" }
+fn stamp(case: Case, tick: Int) -> Text { "{Moment.from_seconds(case.second_at(tick))}" }
 
 // Joins the ticks that have the same name into one row.
 fn span_sheet(case: Case, column: Str, name_of: fn(Tick) -> Name?) -> Sheet {
@@ -27,12 +26,14 @@ fn sheets_of(case: Case) -> Sheets {
   var log = "time,station,state\n"
   for now, tick in case.ticks {
     for station, found in tick.marks {
-      if found is some(mark) { log.add("{stamp(case, now)},s{station},{mark.name}\n") }
+      if found is some(mark) {
+        log.add("{stamp(case, now)},{stations[station]},{mark.name}\n")
+      }
     }
   }
 
   Sheets {
-    line: Sheet { name: "line", text: "station\ns0\ns1\ns2\n" },
+    line: Sheet { name: "line", text: "station\n{stations.join("\n")}\n" },
     shifts: span_sheet(case, "shift", tick => tick.shift),
     breaks: span_sheet(case, "break", tick => if tick.is_break { some(Name.a) } else { none }),
     runs: span_sheet(case, "product", tick => tick.product),
@@ -42,7 +43,7 @@ fn sheets_of(case: Case) -> Sheets {
 
 fn report_on(case: Case, format: Format) -> Report {
   trust = Trust {
-    logged_until: case.logged_until.map(tick => second_at(case, tick)),
+    logged_until: case.logged_until.map(tick => case.second_at(tick)),
     max_silence: case.max_silence,
   }
 
@@ -50,14 +51,13 @@ fn report_on(case: Case, format: Format) -> Report {
 }
 
 fn expect_model(case: Case) {
-  expected = case.csv_rows()
-  if expected.is_empty() {
+  if case.scheduled().is_empty() {
     expect report_on(case, :csv) fails InputError { problem: "no time is scheduled", .. }
     return
   }
 
-  output = report_on(case, :csv).text
-  expect output.lines()[1..].sorted().join("\n") == expected.sorted().join("\n")
+  expect without_quotes(report_on(case, :csv).text) == expected_totals(case)
+  expect without_quotes(report_on(case, :timeline).text) == expected_timeline(case)
 }
 
 test "any schedule matches the model" (ticks: List<Tick>) { expect_model(Case { ticks }) }
@@ -106,14 +106,9 @@ fn ticks_of(factory: Factory) -> List<Tick> {
 }
 
 // Returns each section's scope, and what the text report says that its main bottleneck is.
-fn printed_verdicts(case: Case) -> List<(Text, Text)> {
-  seconds = case.scheduled()
-  if seconds.is_empty() { return [] }
-  var scopes = List<Text>()
-  for grouping in 0..4 {
-    for second in seconds { scopes.push_unique(scopes_of(second)[grouping]) }
-  }
-
+fn printed_verdicts(case: Case) -> List<(model.Scope, Text)> {
+  scopes = case.sections().map(section => section.scope)
+  if scopes.is_empty() { return [] }
   output = report_on(case, :text).text
   verdicts = output.lines().filter_map(line => line.strip_prefix("Main bottleneck: "))
   expect verdicts.size == scopes.size
@@ -130,7 +125,7 @@ fn expect_plain_leaders_lead(case: Case, guesses: [[[Bool; 3]; 5]]) {
 
     for (scope, printed) in verdicts {
       for station in 0..3 {
-        if printed == "s{station}." { expect sole_leader(truth, scope) == station }
+        if printed == "{stations[station]}." { expect sole_leader(truth, scope) == station }
       }
     }
   }
@@ -157,7 +152,7 @@ fn expect_model_doubts(case: Case) {
     })
 
     doubt = if is_plain { "" } else { ", though the unlogged time could hide another" }
-    expect printed == "s{leader}{doubt}."
+    expect printed == "{stations[leader]}{doubt}."
   }
 }
 

@@ -187,7 +187,14 @@ pub fn sole_leader(ticks: [Scheduled], scope: Scope) -> Int? {
   times.find_where(time => times.count(other => other >= time) == 1)
 }
 
-pub fn time_if(ticks: [Scheduled], scope: Scope, station: Int, own: Mark, others: Mark) -> Int {
+fn time_if(ticks: [Scheduled], scope: Scope, station: Int, own: Mark, others: Mark) -> Int {
   supposed = guessed(ticks, (whose, _) => if whose == station { own } else { others })
   bottleneck_time(supposed, scope, station)
+}
+
+pub fn is_beyond_doubt(ticks: [Scheduled], scope: Scope, leader: Int) -> Bool {
+  least = time_if(ticks, scope, leader, own: :waiting, others: :working)
+  [0, 1, 2].all(rival => {
+    rival == leader or least > time_if(ticks, scope, rival, own: :working, others: :waiting)
+  })
 }

@@ -1,6 +1,8 @@
 // What the program should print, according to the model.
 import csv
-import ./model { Case, Column, Scheduled, Scope, leaders_at, runners_up_at }
+import ./model {
+  Case, Column, Scheduled, Scope, Section, is_beyond_doubt, leaders_at, runners_up_at,
+}
 
 // They aren't in the alphabet's order, so that sorting by name would show.
 pub const stations: List<Text> = ["Weld", "Måling", "Load"]
@@ -63,4 +65,179 @@ pub fn expected_timeline(case: Case) -> Text {
   }
 
   rows.join("\n")
+}
+
+fn minutes(seconds: Int) -> Text { "{seconds / 60}:{seconds % 60 / 10}{seconds % 10}" }
+
+fn scheduled_between(case: Case, start: Int, end: Int) -> Int {
+  case.ticks.first_items(end)[start..].count(tick => tick.shift is not none and not tick.is_break)
+    * case.tick_seconds
+}
+
+fn is_long_silence(case: Case, station: Int, start: Int, end: Int) -> Bool {
+  scheduled = scheduled_between(case, start, end)
+  match case.ticks[start].marks[station] else panic("it has a row then") {
+    :working | :down | :changeover => scheduled > 0 and (end - start) * case.tick_seconds > 3600
+    :waiting | :blocked => scheduled > 3600
+    :unlogged => false
+  }
+}
+
+fn warnings_of(case: Case, station: Int) -> List<Text> {
+  name = stations[station]
+  rows = case.rows_of(station)
+  last = rows.last() else return ["{name} has no rows, so all its time is unlogged."]
+  end = max(last, case.logged_until else last)
+  silences = rows.filter(
+    row => is_long_silence(case, station, row, rows.first_where(next => next > row) else end)
+  )
+  var warnings = List<Text>()
+  if case.max_silence is none and silences.first() is some(first) {
+    times = if silences.size == 1 { "time" } else { "times" }
+    warnings.push(
+      "{name} was silent for over an hour {silences.size} {times}, first from {case.time_at(first)}, "
+        + "and is taken to have kept its state. If its logger was off, use --max-silence."
+    )
+  }
+
+  after = scheduled_between(case, last, case.ticks.size)
+  if end == last and after > 0 and case.ticks[last].marks[station] != :unlogged {
+    warnings.push(
+      "{name}'s last row is at {case.time_at(last)}, so the {minutes(after)} scheduled after it is "
+        + "unlogged. If it kept its state, use --logged-until."
+    )
+  }
+
+  warnings
+}
+
+pub fn expected_warnings(case: Case) -> List<Text> {
+  [0, 1, 2].flat_map(station => warnings_of(case, station))
+}
+
+fn title(scope: Scope) -> Text {
+  product = scope.product
+    else return if scope.shift is some(shift) {
+      "All products, shift {shift}"
+    } else {
+      "All products and shifts"
+    }
+
+  start: Text = if product == "" { "Outside product runs" } else { "Product {product}" }
+  if scope.shift is some(shift) { "{start}, shift {shift}" } else { "{start}, all shifts" }
+}
+
+fn rank(section: Section, station: Int) -> Int {
+  1 + [0, 1, 2].count(
+    other => section.seconds(other, :bottleneck) > section.seconds(station, :bottleneck)
+  )
+}
+
+fn leaders_of(section: Section) -> List<Int> {
+  [0, 1, 2].filter(
+    station => rank(section, station) == 1 and section.seconds(station, :bottleneck) > 0
+  )
+}
+
+data Wording { advice: Text, main_bottleneck: Text }
+
+fn wording(ticks: [Scheduled], section: Section) -> Wording {
+  leaders = leaders_of(section)
+  named = names(leaders, " and ")
+  match leaders {
+    [] => Wording {
+      advice: "The log doesn't show where one more arm would help.",
+      main_bottleneck: "none, as no station was logged as active",
+    }
+    [leader] if is_beyond_doubt(ticks, section.scope, leader) => Wording {
+      advice: "One more arm should help most at {named}.",
+      main_bottleneck: named,
+    }
+    [_] => Wording {
+      advice: "{named} leads, but too much is unlogged to be sure that an arm belongs there.",
+      main_bottleneck: "{named}, though the unlogged time could hide another",
+    }
+    else => Wording {
+      advice: "{named} tie, so one more arm at just one of them may help little.",
+      main_bottleneck: "{named}, in a tie",
+    }
+  }
+}
+
+fn times(section: Section, station: Int, columns: [Column]) -> Text {
+  columns.map(column => minutes(section.seconds(station, column))).join(" ")
+}
+
+fn findings(ticks: [Scheduled], section: Section) -> List<Text> {
+  var lines: List<Text> = ["Main bottleneck: {wording(ticks, section).main_bottleneck}."]
+  if leaders_of(section) is [leader] and section.seconds(leader, :stopped) > 0 {
+    stopped = times(section, leader, [:stopped])
+    lines.push("For {stopped} of its time as the bottleneck, it was down or being changed over.")
+  }
+
+  idle = times(section, 0, [:no_bottleneck])
+  lines.push("Scheduled {times(section, 0, [:scheduled])}, of which {idle} had no bottleneck.")
+  if section.seconds(0, :partly_unlogged) > 0 {
+    unlogged = times(section, 0, [:partly_unlogged])
+    lines.push("For {unlogged}, at least one station was unlogged and couldn't be compared.")
+  }
+
+  lines
+}
+
+fn ranking_table(section: Section) -> List<Text> {
+  var lines: List<Text> = ["Station Rank Bottleneck Share Sole Shifting Runner-up"]
+  for place in 1..=3 {
+    for station in [0, 1, 2].filter(station => rank(section, station) == place) {
+      seconds = section.seconds(station, :bottleneck)
+      tenths = (seconds * 2000 / section.seconds(station, :scheduled) + 1) / 2
+      cells: List<Text> = [
+        stations[station],
+        if seconds == 0 { "-" } else { "{place}" },
+        minutes(seconds),
+        "{tenths / 10}.{tenths % 10}%",
+        times(section, station, [:sole, :shifting, :runner_up]),
+      ]
+      lines.push(cells.join(" "))
+    }
+  }
+
+  lines
+}
+
+fn states_table(section: Section) -> List<Text> {
+  var lines: List<Text> = [
+    "Station Working Waiting Blocked Down Changeover Unlogged | Lost Held up",
+  ]
+  for station, name in stations {
+    states = times(section, station, [:working, :waiting, :blocked, :down, :changeover, :unlogged])
+    lines.push("{name} {states} | {times(section, station, [:lost, :held_up])}")
+  }
+
+  lines
+}
+
+// This has one space between a table's cells. The example's report shows how they're lined up.
+pub fn expected_text(case: Case) -> Text {
+  ticks = case.scheduled()
+  sections = case.sections()
+  var lines: List<Text> = [
+    "Shifting bottleneck report. Times are minutes:seconds.",
+    wording(ticks, sections[0]).advice,
+  ]
+  lines.append(expected_warnings(case).map(warning => "Warning: {warning}"))
+  for section in sections {
+    lines.append(["", "== {title(section.scope)} =="])
+    lines.append(findings(ticks, section))
+    lines.push("")
+    lines.append(ranking_table(section))
+    lines.push("")
+    lines.append(states_table(section))
+  }
+
+  lines.join("\n")
+}
+
+pub fn without_padding(text: Str) -> Text {
+  text.lines().map(line => line.words().list().join(" ")).join("\n")
 }

@@ -1,6 +1,9 @@
 // Compares the whole program, from CSV text to its report, with the model.
-import ./model { Case, Mark, Name, Tick, guessed, sole_leader, time_if }
-import ./model_output { expected_timeline, expected_totals, stations, without_quotes }
+import ./model { Case, Mark, Name, Tick, guessed, sole_leader }
+import ./model_output {
+  expected_text, expected_timeline, expected_totals, expected_warnings, stations, without_padding,
+  without_quotes,
+}
 import ./sheet { InputError }
 
 fn stamp(case: Case, tick: Int) -> Text { "{Moment.from_seconds(case.second_at(tick))}" }
@@ -58,6 +61,9 @@ fn expect_model(case: Case) {
 
   expect without_quotes(report_on(case, :csv).text) == expected_totals(case)
   expect without_quotes(report_on(case, :timeline).text) == expected_timeline(case)
+  made = report_on(case, :text)
+  expect without_padding(made.text) == expected_text(case)
+  expect made.warnings == expected_warnings(case)
 }
 
 test "any schedule matches the model" (ticks: List<Tick>) { expect_model(Case { ticks }) }
@@ -105,6 +111,10 @@ fn ticks_of(factory: Factory) -> List<Tick> {
   ticks
 }
 
+test "short dropouts match the model" (factory: Factory) {
+  expect_model(Case { ticks: ticks_of(factory) })
+}
+
 // Returns each section's scope, and what the text report says that its main bottleneck is.
 fn printed_verdicts(case: Case) -> List<(model.Scope, Text)> {
   scopes = case.sections().map(section => section.scope)
@@ -136,32 +146,6 @@ test "a station that's named plainly leads alone, whatever went unlogged" (
   guesses: [[[Bool; 3]; 5]; 4],
 ) {
   expect_plain_leaders_lead(Case { ticks: ticks_of(factory) }, guesses)
-}
-
-fn expect_model_doubts(case: Case) {
-  seconds = case.scheduled()
-  for (scope, printed) in printed_verdicts(case) {
-    leader = sole_leader(seconds, scope) else {
-      expect printed.ends_with(", in a tie.") or printed.starts_with("none, ")
-      continue
-    }
-
-    least = time_if(seconds, scope, leader, own: :waiting, others: :working)
-    is_plain = [0, 1, 2].all(rival => {
-      rival == leader or least > time_if(seconds, scope, rival, own: :working, others: :waiting)
-    })
-
-    doubt = if is_plain { "" } else { ", though the unlogged time could hide another" }
-    expect printed == "{stations[leader]}{doubt}."
-  }
-}
-
-test "the doubts match the model's on any schedule" (ticks: List<Tick>) {
-  expect_model_doubts(Case { ticks })
-}
-
-test "the doubts match the model's when dropouts are short" (factory: Factory) {
-  expect_model_doubts(Case { ticks: ticks_of(factory) })
 }
 
 // A log that only has its changes, and may stop early, gives the two options something to do.
@@ -203,9 +187,7 @@ fn with_silences(ticks: [Tick], silences: Silences) -> Case {
 }
 
 test "the options for silences match the model" (factory: Factory, silences: Silences) {
-  case = with_silences(ticks_of(factory), silences)
-  expect_model(case)
-  expect_model_doubts(case)
+  expect_model(with_silences(ticks_of(factory), silences))
 }
 
 test "a station that's named plainly leads alone, whatever the options dropped" (

@@ -1,5 +1,12 @@
 // These tests run the real main on a simulated machine, which starts with the example's files.
 import server/scenarios { CommandResult, run_command, start_command, write_file }
+import ./factories { Factory, Silences, ticks_of, with_silences }
+import ./model { Calendar, Case }
+import ./model_input { File, Order, Style, files_of, options_of }
+import ./model_output {
+  expected_text, expected_timeline, expected_totals, expected_warnings, without_padding,
+  without_quotes,
+}
 
 const line_csv: Str = embed "../example/line.csv"
 const shifts_csv: Str = embed "../example/shifts.csv"
@@ -272,5 +279,37 @@ test "a third station's dropout could hand the lead to one that's fully logged" 
       ],
     )
     expect verdict_lines("in") == doubtfully("Load")
+  })
+}
+
+fn with_files(files: [File], scene: fn()) {
+  scenarios.run(main, autostart: false, scene: () => {
+    for file in files { write_file("in/{file.name}", file.text()) }
+    scene()
+  })
+}
+
+fn printed(case: Case, style: Style, format: Str) -> Text {
+  outcome = run_command("in{options_of(case, style)} {format}")
+  warnings = expected_warnings(case).map(warning => "bottleneck: warning: {warning}\n")
+  expect outcome.stderr == warnings.join("") and outcome.exit_code == 0
+  outcome.stdout
+}
+
+test "the command matches the model, in any zone and however its files are written" (
+  factory: Factory,
+  silences: Silences,
+  calendar: Calendar,
+  order: Order,
+  is_from_excel: Bool,
+  seed: u64,
+) with scenarios {
+  case = Case { ..with_silences(ticks_of(factory), silences), calendar }
+  style = Style { order, is_from_excel, seed }
+  with_files(files_of(case, style), () => {
+    expect without_padding(printed(case, style, "")) == expected_text(case)
+    expect without_quotes(printed(case, style, "--format timeline")) == expected_timeline(case)
+    expect without_quotes(printed(case, style, "--format csv --semicolons"), separator: ';')
+      == expected_totals(case)
   })
 }

@@ -7,19 +7,49 @@ pub type Name = a | b
 // One tick at a factory with three stations. A station with no mark logs nothing then.
 pub data Tick { shift: Name?, is_break: Bool, product: Name?, marks: [Mark?; 3] }
 
+// A zone, a second since 1970 to draw the ticks around, and the zone's offsets before and after it.
+pub table Calendar    | zone: Str           | middle: Int   | before: Int | after: Int {
+  utc                 | "UTC"               | 1_800_000_000 | 0           | 0
+  new_year_1970       | "UTC"               | 0             | 0           | 0
+  danish_spring       | "Europe/Copenhagen" | 1_806_195_600 | 3600        | 7200
+  danish_autumn       | "Europe/Copenhagen" | 1_824_944_400 | 7200        | 3600
+  newfoundland_autumn | "America/St_Johns"  | 1_825_561_800 | -9000       | -12_600
+}
+
+pub fn Calendar.offset_at(self, second: Int) -> Int {
+  if second < @middle { @before } else { @after }
+}
+
+// The clocks show the same time at another second.
+pub fn Calendar.repeats(self, second: Int) -> Bool {
+  @middle - (@before - @after) <= second < @middle + (@before - @after)
+}
+
+// What the clocks show, as in 2027-01-04 06:00:00.
+pub fn Calendar.local_time(self, second: Int) -> Text {
+  "{Moment.from_seconds(second + @offset_at(second))}".first_bytes(19).replace("T", " ")
+}
+
+pub fn Calendar.offset_text(self, second: Int) -> Text {
+  minutes = @offset_at(second) / 60
+  sign = if minutes < 0 { "-" } else { "+" }
+  "{sign}{(minutes.abs() / 60).zero_pad(2)}:{(minutes.abs() % 60).zero_pad(2)}"
+}
+
 // What happened, and the options that the report is asked for with.
 pub data Case {
   ticks: List<Tick>,
+  calendar: Calendar = :utc,
   tick_seconds: Int = 1,
   logged_until: Int? = none,  // This is a tick's position.
   max_silence: Int? = none,   // This is in seconds.
 }
 
-pub fn Case.second_at(self, tick: Int) -> Int { 1_800_000_000 + tick * @tick_seconds }
+pub fn Case.second_at(self, tick: Int) -> Int { @calendar.middle + (tick - 8) * @tick_seconds }
 
 // The time at the start of a tick, as the program prints it.
 pub fn Case.time_at(self, tick: Int) -> Text {
-  "{Moment.from_seconds(@second_at(tick))}".replace("T", " ").replace(".000Z", "+00:00")
+  @calendar.local_time(@second_at(tick)) + @calendar.offset_text(@second_at(tick))
 }
 
 // `position` is among all the ticks. The product is empty between two runs.

@@ -1,0 +1,77 @@
+// Turns generated values into cases for the model.
+import ./model { Case, Mark, Name, Tick }
+
+// A Factory has long states with short dropouts in them.
+pub type Station = Int where 0 <= it < 3
+pub type SpellLength = Int where 1 <= it <= 6
+pub type DropoutLength = Int where 0 <= it <= 3
+
+pub data Spell { length: SpellLength, shift: Name, product: Name?, is_working: [Bool; 3] }
+pub data Dropout { station: Station, start: u8, length: DropoutLength }
+pub data Factory { spells: [Spell; 6], dropouts: [Dropout; 2], break_at: u8 }
+
+pub fn ticks_of(factory: Factory) -> List<Tick> {
+  var ticks = List<Tick>()
+  for spell in factory.spells {
+    var tick = Tick {
+      shift: spell.shift,
+      is_break: false,
+      product: spell.product,
+      marks: [none; 3],
+    }
+
+    for station, is_working in spell.is_working {
+      tick.marks[station] = if is_working { :working } else { :blocked }
+    }
+
+    ticks.grow_by(spell.length, tick)
+  }
+
+  for dropout in factory.dropouts {
+    for offset in 0..dropout.length {
+      ticks[(dropout.start + offset) % ticks.size].marks[dropout.station] = :unlogged
+    }
+  }
+
+  ticks[factory.break_at % ticks.size].is_break = true
+  ticks.push(Tick { shift: none, is_break: false, product: none, marks: [some(Mark.unlogged); 3] })
+  ticks
+}
+
+// A log that only has its changes, and may stop early, gives the two options something to do.
+pub type TickLength = second | odd | third_of_hour
+pub type TickCount = Int where 0 <= it <= 12
+pub type LogEnd = Int where 0 <= it <= 40
+
+pub data Silences {
+  tick_length: TickLength,
+  stops_early_by: [TickCount; 3],
+  logged_until: LogEnd?,
+  max_silence: TickCount?,
+  is_second_short: Bool,  // The limit is a second under a whole number of ticks.
+}
+
+pub fn with_silences(ticks: [Tick], silences: Silences) -> Case {
+  var terse = copy ticks
+  for now, edit tick in terse {
+    for station in 0..3 {
+      is_repeat = now > 0 and ticks[now - 1].marks[station] == ticks[now].marks[station]
+      has_stopped = now >= ticks.size - silences.stops_early_by[station]
+      if is_repeat or has_stopped { tick.marks[station] = none }
+    }
+  }
+
+  tick_seconds = match silences.tick_length {
+    :second => 1
+    :odd => 37
+    :third_of_hour => 1200
+  }
+
+  shortfall = if silences.is_second_short { 1 } else { 0 }
+  Case {
+    ticks: terse,
+    tick_seconds,
+    logged_until: silences.logged_until.map(tick => Int(tick)),
+    max_silence: silences.max_silence.map(count => (count + 2) * tick_seconds - shortfall),
+  }
+}

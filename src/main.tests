@@ -1,4 +1,5 @@
 // These tests run the real main on a simulated machine, which starts with the example's files.
+import sim
 import server/scenarios { CommandResult, run_command, start_command, write_file }
 import ./factories { Factory, Silences, ticks_of, with_silences }
 import ./model { Calendar, Case }
@@ -311,5 +312,51 @@ test "the command matches the model, in any zone and however its files are writt
     expect without_quotes(printed(case, style, "--format timeline")) == expected_timeline(case)
     expect without_quotes(printed(case, style, "--format csv --semicolons"), separator: ';')
       == expected_totals(case)
+  })
+}
+
+type Damage = emptied | garbled | date_only | short_row | long_row | open_quote
+
+// Returns a row with a mistake in one cell, or none if it would still make sense.
+fn damaged(header: [Text], take row: List<Text>, column: Int, damage: Damage) -> List<Text>? {
+  name = header[column].trim().lower_ascii()
+  is_time = ["time", "start", "end"].has(name)
+  match damage {
+    // A row with nothing in it is passed over.
+    :emptied if name != "note" and row.size > 1 => row[column] = " "
+    :garbled if is_time or name == "state" or (name == "station" and row.size > 2) =>
+      row[column].add("x")
+    :date_only if is_time => row[column] = "2027-01-04"
+    :short_row if row.size > 1 => { _ = row.remove(column) }
+    :long_row if row.size > 1 => row.push("x")
+    :open_quote => row[column] = "\"{row[column]}"
+    else => return none
+  }
+
+  row
+}
+
+test "a mistake in any cell is refused, with its file and line" (
+  factory: Factory,
+  order: Order,
+  is_from_excel: Bool,
+  seed: u64,
+  damage: Damage,
+) with scenarios {
+  var files = files_of(Case { ticks: ticks_of(factory) }, Style { order, is_from_excel, seed })
+  edit file = files[Sim.below(files.size)]
+  if file.rows.size == 1 { return }
+  index = 1 + Sim.below(file.rows.size - 1)
+  file.rows[index] =
+    damaged(file.rows[0], file.rows[index], Sim.below(file.rows[0].size), damage) else return
+
+  // Blank lines count too.
+  blank_lines = Sim.below(3)
+  for _ in 0..blank_lines { file.rows.insert(Sim.below(index + 1), []) }
+  place = "bottleneck: {file.name}, line {index + blank_lines + 1}: "
+  with_files(files, () => {
+    outcome = run_command("in --zone UTC")
+    expect outcome.stderr.first_bytes(place.size) == place
+    expect outcome.exit_code == 1 and outcome.stdout == "" and outcome.stderr.lines().size == 1
   })
 }

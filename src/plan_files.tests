@@ -46,3 +46,7 @@ test "a mistake is reported with its line" {
   expect shifts_in("{header}{day}Day,06:00")
     == "f, line 3: a row has a different number of cells than the header"
 }
+
+test "a header's line is counted past the blank lines above it" {
+  expect shifts_in("\n\nshift,start\n") == `f, line 3: the header has no column "end"`
+}

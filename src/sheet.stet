@@ -55,7 +55,9 @@ fn Sheet.read_rows(self, columns: [Str], handle: fn(Row) fails InputError) {
   var reader = csv.named_reader(@text, csv.guess_separator(@text))
   reader.rename_columns(name => name.trim().lower_ascii())
   for column in columns {
-    if not reader.names.has(column) { fail @error(1, "the header has no column \"{column}\"") }
+    if not reader.names.has(column) {
+      fail @error(reader.line, "the header has no column \"{column}\"")
+    }
   }
 
   while reader.next() {

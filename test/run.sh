@@ -26,6 +26,10 @@ printf 'time,station,state\n2027-01-04 06:00,Weld,working\n2027-01-04 13:00,Weld
 expect_exit 0 "$PROGRAM" .
 expect_text out 'Scheduled 450:00, of which 60:00 had no bottleneck.'
 
+# Every write to /dev/full fails, as it would on a full disk.
+expect_exit 3 sh -c '"$PROGRAM" . > /dev/full'
+expect_text err 'output was lost'
+
 echo '2027-01-04 13:30,Weld,asleep' >> states.csv
 expect_exit 1 "$PROGRAM" .
 expect_text err 'states.csv, line 4'

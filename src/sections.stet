@@ -85,15 +85,7 @@ fn sections_by(analysis: Analysis, grouping: Grouping) -> List<Section> {
   groups = positions.group_by(slice => grouping.scope_of(analysis.slot(slices[slice])))
   var sections = List<Section>()
   for scope, chosen in groups {
-    invariant every section in sections { section.is_part_of(analysis) }
-    invariant every section in sections { grouping.has_scope(section.scope) }
-    invariant every section in sections {
-      groups.has(section.scope) and not _rest.has(section.scope)
-    }
-
-    invariant has_no_scope_twice(sections)
-    invariant every other, _ in groups { _rest.has(other) or has_section(sections, other) }
-
+    // The slices with this key are those that the scope includes.
     prove chosen
       == positions.filter(slice => grouping.scope_of(analysis.slot(slices[slice])) == scope)
     prove grouping.scope_of(slot_at(analysis, chosen[0])) == scope

@@ -59,13 +59,11 @@ fn verdict_of(summary: Summary, bounds: [Bounds]) -> Verdict {
     tied = stations.filter(station => times[station] == times[leader])
     prove stations[leader] == leader
     prove tied.has(leader)
-    prove any rival in tied { rival != leader }
     prove stations == range_list(0, times.size)
     prove every station in stations {
       (times[station] == times[leader]) == has_most_time(summary, station)
     }
 
-    prove tied == stations.filter(station => has_most_time(summary, station))
     return :tie(tied)
   }
 

@@ -20,10 +20,11 @@ None.
 - Only a sole leader can be doubted. A tie in the logged times is reported as a tie, even if the unlogged time could break it.
 - Stations whose stretches tie are all the bottleneck, as Shifting, so shares can add up to over 100%. Stations with equal totals share a rank.
 - Scheduled time outside every product run has sections of its own, with an empty product in CSV.
+- A row of the timeline ends at a break, at the end of a shift or a run, and when the bottleneck or a runner-up changes.
 - Shifts may not overlap each other, and nor may breaks or runs. Breaks and runs may reach outside the shifts. A schedule with no time in it is refused.
-- All five files have to be there, though breaks.csv and runs.csv may have only a header. Extra columns are ignored, and so is the case of names.
+- All five files have to be there, though breaks.csv and runs.csv may have only a header. Extra columns are ignored, and so is the case of names, but no two columns may have the same name.
 - Fractions of a second are dropped from each time, so a state that begins and ends within one second is never seen.
 - Rows may come in any order. If a station has two states at exactly the same time, the later row wins, unless that station's rows are out of order, when they're refused.
-- A date with no time is refused. So is a local time that the clocks skip or repeat, unless it has an offset.
+- A date with no time is refused. So is a local time that the clocks skip or repeat, unless it has an offset. Only a time that's written with its year first can have one.
 - `--max-silence` is measured on the wall clock, breaks included, and also applies to the gap before `--logged-until`.
 - Without `--max-silence`, a silence between two rows counts as one long state, and gets a warning if it lasts over an hour. While waiting or blocked, over an hour of it has to be scheduled.

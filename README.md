@@ -65,24 +65,35 @@ or dropped by `--max-silence`. Stretches are measured over the whole schedule, s
 shift can cast doubt on a section that has no unlogged time.
 
 ## What's proved and what's tested
-These are proved, for any schedule and state changes once they've been read:
-- Each station's six states add up to the scheduled time, and each total is the seconds that it
-  spent in that state.
+These are proved, for any schedule, rows and options once they've been read:
+- A station's rows are put in order of time, and its state at each second is the one that they give
+  under the rules in Input. What `--max-silence` drops is unlogged, and so is the time after its
+  last row that `--logged-until` doesn't cover.
 - A station that's waiting, blocked or unlogged is never the bottleneck or a runner-up at that
-  second. A break isn't counted for any station.
+  second. Nor is one that's been silent for longer than `--max-silence`, or whose log has ended.
 - The bottleneck is exactly the active station, or the stations that tie, with the longest stretch.
-- The analysis covers every scheduled second once and no other, each with its own shift and product.
-- The ranking has every station, in order of bottleneck time, and a station that's named alone has
-  more than any other.
+- Each scheduled second is counted once in the first section, and once each in those for its
+  product, its shift and the two together. No other section counts it, and none counts a break.
+- In every section, a station's six states add up to the scheduled time, and each total is the
+  number of that section's seconds that it spent in that state.
+- The ranking has every station, in order of bottleneck time. A tie lists exactly the stations with
+  the most, a station that's named alone has more than any other, and nobody is named only when no
+  station has any.
 - A section's leader is judged beyond doubt exactly when its least is more than every other
   station's most. It would then still lead alone, whatever each station did in each unlogged second.
 - Where no scheduled second is unlogged, no leader is doubted.
 
-The rest is only tested: reading files and times, the two options for silences and their warnings,
-dividing the time among the report's sections, telling Sole from Shifting, Runner-up, Lost, Held up,
-the sentences above the tables, and printing. The CSV totals and the printed doubts are compared
-with a second-by-second model on generated factories, and the built program has to find the slow arm
-in a simulated line.
+The proofs begin after the text is parsed, and end at the totals and verdicts, before they're worded.
+These are only tested:
+- reading files, times and options, and refusing a mistake with its file and line
+- telling Sole from Shifting, Runner-up, Lost, Held up, Rank, Share and the times above the tables
+- the warnings, the timeline, and handing the right totals and verdict to each part that's printed
+
+The text report, the CSV, the timeline and the warnings are compared in full with a slow model, on
+generated factories of three stations. Those include both options for silences, rows out of order,
+fractions of a second, each form of time, and zones whose clocks change during a shift. The built
+program also has to find the slow arm in a simulated line of eight. Indexes and sums that aren't
+proved safe are checked as the program runs, and stop it if they fail.
 
 The whole log is held in memory. A simulated year of eight arms, 11 million rows, took 0.9 GB, and
 9 seconds for the report or 7 for CSV.

@@ -32,6 +32,10 @@ test "a time that the clocks skip or repeat isn't guessed at" {
   expect second_at("2027-10-31 02:30+01:00") - second_at("2027-10-31 02:30+02:00") == 3600
 }
 
+test "a time with its day first can't have an offset" {
+  expect second_at("31-10-2027 02:30+01:00") fails :unreadable
+}
+
 test "the earliest and latest times can be written out" {
   text = each("0000-01-01 00:00", "0000-01-01 00:00+23:00", "9999-12-31 23:59:59-23:00")
   expect not format(second_at(text), denmark()).is_empty()

@@ -40,3 +40,8 @@ test "the earliest and latest times can be written out" {
   text = each("0000-01-01 00:00", "0000-01-01 00:00+23:00", "9999-12-31 23:59:59-23:00")
   expect not format(second_at(text), denmark()).is_empty()
 }
+
+test "minutes or seconds with one digit aren't guessed at" {
+  text = each("04.01.2027 14.3", "04-01-2027 14:3", "04-01-2027 14:30:4", "04.01.2027 14.3.40")
+  expect second_at(text) fails :unreadable
+}

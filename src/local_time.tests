@@ -45,3 +45,33 @@ test "minutes or seconds with one digit aren't guessed at" {
   text = each("04.01.2027 14.3", "04-01-2027 14:3", "04-01-2027 14:30:4", "04.01.2027 14.3.40")
   expect second_at(text) fails :unreadable
 }
+
+// The clocks don't change in the first 80 days of 2027.
+type WinterSecond = Int where 1_798_761_600 <= it < 1_798_761_600 + 80 * 86_400
+
+const forms: List<Text> = [
+  "%F %T",
+  "%FT%T",
+  "%d-%m-%Y %T",
+  "%d.%m.%Y %H.%M.%S",
+  "%-d-%-m-%Y %-H:%M:%S",
+]
+
+test "a time that's cut off is read only if its minutes or seconds are whole" (
+  second: WinterSecond,
+) {
+  text = denmark().format(each(forms), Moment.from_seconds(second))
+  for kept in 0..=text.size {
+    match text.size - kept {
+      0 => { expect second_at(text) == second }
+      3 => { expect second_at(text[..kept]) == second - second % 60 }
+      else => { expect second_at(text[..kept]) fails :unreadable }
+    }
+  }
+}
+
+test "a time is refused if any digit is lost from its minutes or seconds" (second: WinterSecond) {
+  text = denmark().format(each(forms), Moment.from_seconds(second))
+  lost = text.size - each(1, 2, 4, 5)
+  expect second_at("{text[..lost]}{text[lost + 1..]}{each("", ".25")}") fails :unreadable
+}

@@ -16,9 +16,17 @@ const day_first_patterns: List<Text> = [
   "%d.%m.%Y %H.%M",
 ]
 
+// Those patterns would also take one digit for the minutes or seconds, and read 14.3 as 14:03.
+fn has_whole_clock(day_first: Str) -> Bool {
+  runs = day_first.bytes.split_where(byte => not byte.is_digit())
+  widths = runs.map(digits => digits.size).filter(width => width > 0)
+  widths is [_, _, 4, _, 2] | [_, _, 4, _, 2, 2, ..]
+}
+
 fn parse_written(text: Str) -> zone.ParsedTime? {
   // A date alone is refused, since an end could mean either of that day's midnights.
   if text.has(':') and zone.parse_iso8601(text) is some(written) { return written }
+  if not has_whole_clock(text) { return none }
   for pattern in day_first_patterns {
     if zone.parse(pattern, text) is some(written) { return written }
   }

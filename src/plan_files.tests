@@ -54,3 +54,9 @@ test "a header's line is counted past the blank lines above it" {
 test "two columns with the same name are refused, in any case" {
   expect shifts_in("shift,start,end,End\n") == "f, line 1: two columns have the same name"
 }
+
+test "a time that came twice is refused with the two ways to write it" {
+  expect shifts_in("{header}Night,30-10-2027 22:00,31-10-2027 02:30")
+    == `f, line 2: "31-10-2027 02:30" came twice as the clocks went back, so write `
+      + `"2027-10-31 02:30:00+02:00" for the first or "2027-10-31 02:30:00+01:00" for the second`
+}

@@ -1,4 +1,6 @@
+import tzdata
 import ./fixtures { denmark }
+import ./model { Calendar }
 
 fn shifts_in(text: Str) -> Text {
   shifts = read_spans(Sheet { name: "f", text }, "shift", denmark()) catch e { return e.message() }
@@ -59,4 +61,23 @@ test "a time that came twice is refused with the two ways to write it" {
   expect shifts_in("{header}Night,30-10-2027 22:00,31-10-2027 02:30")
     == `f, line 2: "31-10-2027 02:30" came twice as the clocks went back, so write `
       + `"2027-10-31 02:30:00+02:00" for the first or "2027-10-31 02:30:00+01:00" for the second`
+}
+
+type FromChange = Int where -3600 <= it < 3600
+
+test "following the advice on a time that came twice gives the moment that was meant" (
+  from_change: FromChange,
+) {
+  calendar: Calendar = each(:danish_autumn, :newfoundland_autumn)
+  local = tzdata.load(calendar.zone) else panic("it's built in")
+  meant = Moment.from_seconds(calendar.middle + from_change) + each(0s, 250ms, 1us)
+  written = local.format(each("%F %T%.f", "%d-%m-%Y %T%.f"), meant)
+  sheet = Sheet { name: "f", text: "{header}Night,{written},2028-01-01 00:00" }
+  var message = ""
+  _ = read_spans(sheet, "shift", local) catch e { message = e.problem }
+
+  // The message quotes what was written, and then each choice.
+  parts = message.split('"').list()
+  expect parts.size == 7
+  expect local_time.parse(parts[if from_change < 0 { 3 } else { 5 }], local) == meant
 }

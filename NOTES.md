@@ -25,6 +25,6 @@ None.
 - All five files have to be there, though breaks.csv and runs.csv may have only a header. Extra columns are ignored, and so is the case of names, but no two columns may have the same name.
 - Fractions of a second are dropped from each time, so a state that begins and ends within one second is never seen.
 - Rows may come in any order. If a station has two states at exactly the same time, the later row wins, unless that station's rows are out of order, when they're refused.
-- Minutes and seconds need two digits. A date with no time is refused. So is a local time that the clocks skip or repeat, unless it has an offset. Only a time that's written with its year first can have one.
+- Minutes and seconds need two digits. A date with no time is refused. So is a local time that the clocks skip or repeat, unless it has an offset. Only a time that's written with its year first can have one, so the refusal of a repeated time spells out both choices in that form.
 - `--max-silence` is measured on the wall clock, breaks included, and also applies to the gap before `--logged-until`.
 - Without `--max-silence`, a silence between two rows counts as one long state, and gets a warning if it lasts over an hour. While waiting or blocked, over an hour of it has to be scheduled.

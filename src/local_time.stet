@@ -2,11 +2,19 @@
 import zone { Zone }
 import ./timeline { Second }
 
-pub table TimeProblem | message: Str {
-  unreadable          | "isn't a date and time like 2027-01-04 06:00:00"
-  ambiguous           | "came twice as the clocks went back, so it needs its UTC offset, such as +01:00"
-  skipped             | "was skipped as the clocks went forward"
+// An ambiguous time comes with the way to write each of the two that it could be.
+pub type TimeProblem = unreadable | ambiguous(first: Text, second: Text) | skipped
+
+pub fn TimeProblem.message(self) -> Text {
+  match self {
+    :unreadable => "isn't a date and time like 2027-01-04 06:00:00"
+    :ambiguous(first, second) => "came twice as the clocks went back, "
+      + "so write \"{first}\" for the first or \"{second}\" for the second"
+    :skipped => "was skipped as the clocks went forward"
+  }
 }
+
+const exact_pattern: Str = "%F %T%.f%:z"
 
 // Danish spreadsheets put the day first.
 const day_first_patterns: List<Text> = [
@@ -38,7 +46,10 @@ pub fn parse(text: Str, local: Zone) -> Moment {
   written = parse_written(text) else fail TimeProblem.unreadable
   match written.moment_in(local) {
     :unique(moment) => moment
-    :ambiguous(_, _) => fail TimeProblem.ambiguous
+    :ambiguous(first, second) => fail TimeProblem.ambiguous(
+      local.format(exact_pattern, first),
+      local.format(exact_pattern, second),
+    )
     :skipped(_, _) => fail TimeProblem.skipped
   }
 }

@@ -28,7 +28,7 @@ test "a night shift is an hour shorter in spring, and an hour longer in autumn" 
 
 test "a time that the clocks skip or repeat isn't guessed at" {
   expect second_at("2027-03-28 02:30") fails :skipped
-  expect second_at("2027-10-31 02:30") fails :ambiguous
+  expect second_at("2027-10-31 02:30") fails :ambiguous(_, _)
   expect second_at("2027-10-31 02:30+01:00") - second_at("2027-10-31 02:30+02:00") == 3600
 }
 

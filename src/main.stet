@@ -56,7 +56,7 @@ fn settings_of(options: Options) -> report.Settings {
   var trust = Trust { max_silence: options.max_silence?.seconds() }
   if options.logged_until is some(written) {
     moment = local_time.parse(written, local) catch problem {
-      fail BadOption { message: "--logged-until {problem.message}" }
+      fail BadOption { message: "--logged-until {problem.message()}" }
     }
 
     trust.logged_until = local_time.second_of(moment)

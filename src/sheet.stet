@@ -43,7 +43,7 @@ pub fn Row.cell(self, column: Str) -> Str {
 
 pub fn Row.time(self, column: Str, local: Zone) -> Moment {
   cell = @cell(column)
-  local_time.parse(cell, local) catch problem { fail @error("\"{cell}\" {problem.message}") }
+  local_time.parse(cell, local) catch problem { fail @error("\"{cell}\" {problem.message()}") }
 }
 
 // The header has to have these columns, in any order. Other columns and blank rows are passed over.

@@ -81,3 +81,7 @@ test "following the advice on a time that came twice gives the moment that was m
   expect parts.size == 7
   expect local_time.parse(parts[if from_change < 0 { 3 } else { 5 }], local) == meant
 }
+
+test "extra columns are ignored even if they have the same name" {
+  expect stations_in("station,note,note\nWeld,a,b\n") == "Weld"
+}

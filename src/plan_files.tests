@@ -53,7 +53,7 @@ test "a header's line is counted past the blank lines above it" {
   expect shifts_in("\n\nshift,start\n") == `f, line 3: the header has no column "end"`
 }
 
-test "two columns with the same name are refused, in any case" {
+test "a column that's needed is refused if it comes twice, in any case" {
   expect shifts_in("shift,start,end,End\n") == "f, line 1: two columns have the same name"
 }
 

@@ -28,7 +28,7 @@ pub fn Sheet.error(self, line: Int, problem: Str) -> InputError {
   InputError { file: @name, line, problem }
 }
 
-pub type Row { sheet: read Sheet, reader: read csv.Reader }
+pub type Row { sheet: read Sheet, header: [Text], reader: read csv.Reader }
 
 pub fn Row.line(self) -> Int { @reader.line }
 
@@ -36,7 +36,8 @@ pub fn Row.error(self, problem: Str) -> InputError { @sheet.error(@line(), probl
 
 // Returns a cell without the spaces around it. No cell may be empty.
 pub fn Row.cell(self, column: Str) -> Str {
-  cell = unicode.trim(@reader.get(column) else panic("each_row was given this column"))
+  position = @header.find_where(name => name == column) else panic("each_row was given this column")
+  cell = unicode.trim(@reader.row[position])
   if cell.is_empty() { fail @error("the {column} is empty") }
   cell
 }
@@ -46,21 +47,34 @@ pub fn Row.time(self, column: Str, local: Zone) -> Moment {
   local_time.parse(cell, local) catch problem { fail @error("\"{cell}\" {problem.message()}") }
 }
 
-// The header has to have these columns, in any order. Other columns and blank rows are passed over.
+// The header has to have these columns once each, in any order. Other columns and blank rows are
+// passed over.
 pub fn Sheet.each_row(self, columns: [Str], handle: fn(Row) fails InputError) {
   @read_rows(columns, handle) catch csv.ParseError(e) { fail @error(e.line, "{e.kind.message()}") }
 }
 
+fn read_header(edit reader: csv.Reader) -> List<Text> {
+  if reader.next() { reader.row.map(name => name.trim().lower_ascii()) } else { [] }
+}
+
+// `csv.named_reader` isn't used, since it refuses a repeated name even among the other columns.
 fn Sheet.read_rows(self, columns: [Str], handle: fn(Row) fails InputError) {
-  var reader = csv.named_reader(@text, csv.guess_separator(@text))
-  reader.rename_columns(name => name.trim().lower_ascii())
+  var reader = csv.reader(@text, csv.guess_separator(@text))
+  header = read_header(edit reader)
   for column in columns {
-    if not reader.names.has(column) {
+    count = header.count(name => name == column)
+    if count == 0 {
       fail @error(reader.line, "the header has no column \"{column}\"")
     }
+
+    if count > 1 { fail @error(reader.line, "two columns have the same name") }
   }
 
   while reader.next() {
-    if not reader.row.all(cell => cell.is_blank()) { handle(Row { sheet: self, reader }) }
+    if reader.row.size != header.size {
+      fail @error(reader.line, "a row has a different number of cells than the header")
+    }
+
+    if not reader.row.all(cell => cell.is_blank()) { handle(Row { sheet: self, header, reader }) }
   }
 }

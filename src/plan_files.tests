@@ -85,3 +85,8 @@ test "following the advice on a time that came twice gives the moment that was m
 test "extra columns are ignored even if they have the same name" {
   expect stations_in("station,note,note\nWeld,a,b\n") == "Weld"
 }
+
+test "a Danish spreadsheet's cells may have commas, which it doesn't quote" {
+  expect stations_in("station\r\nSvejs, venstre\r\n") == "Svejs, venstre"
+  expect stations_in("station;mærke, model, år\r\nSvejs;UR, 5e, 2020\r\n") == "Svejs"
+}

@@ -1,6 +1,17 @@
-// Extra columns often have the same heading, or none.
-const headings: List<Text> = ["note", "Note", "", " ", "no"]
-const cells: List<Text> = ["Weld", "Måling", "7", `5" pipe`]
+// Extra columns often have the same heading, or none. Any cell may have another file's separator.
+const headings: List<Text> = ["note", "Note", "", " ", "l, w, h, d", "a;b;c;d", "a|b|c|d"]
+
+const cells: List<Text> = [
+  "Weld",
+  "Måling",
+  "7",
+  `5" pipe`,
+  "Arm, left",
+  "a, b, c, d",
+  "a;b;c;d",
+  "a|b|c|d",
+  "a\tb",
+]
 
 // These are positions in the lists above, and wrap around.
 data Column { heading: u8, cells: [u8; 3] }

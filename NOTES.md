@@ -23,6 +23,7 @@ None.
 - A row of the timeline ends at a break, at the end of a shift or a run, and when the bottleneck or a runner-up changes.
 - Shifts may not overlap each other, and nor may breaks or runs. Breaks and runs may reach outside the shifts. A schedule with no time in it is refused.
 - All five files have to be there, though breaks.csv and runs.csv may have only a header. Extra columns are ignored, and so is the case of names. A column that's needed may come only once.
+- A file's header settles its separator, which may also be a tab or a bar. In a line.csv with one column, each whole row is a name, commas and all.
 - Fractions of a second are dropped from each time, so a state that begins and ends within one second is never seen.
 - Rows may come in any order. If a station has two states at exactly the same time, the later row wins, unless that station's rows are out of order, when they're refused.
 - Minutes and seconds need two digits. A date with no time is refused. So is a local time that the clocks skip or repeat, unless it has an offset. Only a time that's written with its year first can have one, so the refusal of a repeated time spells out both choices in that form.

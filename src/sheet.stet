@@ -57,9 +57,29 @@ fn read_header(edit reader: csv.Reader) -> List<Text> {
   if reader.next() { reader.row.map(name => name.trim().lower_ascii()) } else { [] }
 }
 
+// A tab comes first, since it would otherwise be trimmed from the end of a lone heading.
+const separators: List<csv.Separator> = ['\t', ';', ',', '|']
+
+// Nobody types this control character, so it leaves each row of a one-column file whole.
+const no_separator: csv.Separator = '\u{1f}'
+
+// Only the header can show the separator, since a spreadsheet leaves the others unquoted in a cell.
+fn Sheet.separator(self, columns: [Str]) -> csv.Separator {
+  for separator in separators {
+    var reader = csv.reader(@text, separator)
+    header = read_header(edit reader) catch _ { continue }
+    if columns.all(column => header.any(name => name == column)) {
+      return if header.size == 1 { no_separator } else { separator }
+    }
+  }
+
+  // The header will be refused, and this only helps to say what's wrong with it.
+  csv.guess_separator(@text)
+}
+
 // `csv.named_reader` isn't used, since it refuses a repeated name even among the other columns.
 fn Sheet.read_rows(self, columns: [Str], handle: fn(Row) fails InputError) {
-  var reader = csv.reader(@text, csv.guess_separator(@text))
+  var reader = csv.reader(@text, @separator(columns))
   header = read_header(edit reader)
   for column in columns {
     count = header.count(name => name == column)

@@ -41,6 +41,17 @@ fn analyze_logs(schedule: Schedule, edit logs: List<List<Change>>, trust: Trust)
   proved require every rows in logs { is_in_order(rows) }
   claim result.roles.size == (old logs).size
 
+  // The slices are this schedule's. The claims after these would hold of no slices at all.
+  claim every second: Int {
+    if schedule.is_scheduled(second) { result.slices.held_at(second) is not none }
+  }
+
+  claim every slice in result.slices.spans {
+    every second in slice.start..slice.end {
+      schedule.counts_under(second, result.periods.spans[slice.value].value)
+    }
+  }
+
   // What the options drop is unlogged in the grid, which the totals and the doubts are made from.
   claim every station, rows in old logs {
     every index, slice in result.slices.spans {

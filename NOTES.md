@@ -1,7 +1,8 @@
 # Notes
 
 ## Open questions for the owner
-None.
+- **Should a log whose times have lost their seconds get a warning?** A spreadsheet that shows only hours and minutes saves them so. Today the last row in each minute has the whole minute, with no word. On a simulated line the leader stayed the same, but its share went from 44.5% to 49.5%, and three lower ranks changed. The alternative is to warn when many of a station's rows have the same time.
+- **Should CSV output protect names from the program that shows it?** Today only a name that could run as a formula gets a `'` before it. So Excel may show the product `007` as 7, or `3-4` as a date, and a control character in a name reaches the terminal, which it can't in the text report. The alternative is to mark or replace those too, but Excel shows the mark, and the names would no longer match the input.
 
 ## Rules that must always hold
 1. Each station's states add up to the scheduled time, in whole seconds.
@@ -22,10 +23,11 @@ None.
 - Scheduled time outside every product run has sections of its own, with an empty product in CSV.
 - A row of the timeline ends at a break, at the end of a shift or a run, and when the bottleneck or a runner-up changes.
 - Shifts may not overlap each other, and nor may breaks or runs. Breaks and runs may reach outside the shifts. A schedule with no time in it is refused.
-- All five files have to be there, though breaks.csv and runs.csv may have only a header. Extra columns are ignored, and so is the case of names. A column that's needed may come only once.
+- All five files have to be there, though breaks.csv and runs.csv may have only a header. None may be a link that leads out of the folder. Extra columns are ignored, and so is the case of names. A column that's needed may come only once.
 - A file's header settles its separator, which may also be a tab or a bar. In a line.csv with one column, each whole row is a name, commas and all.
 - Fractions of a second are dropped from each time, so a state that begins and ends within one second is never seen.
-- Rows may come in any order. If a station has two states at exactly the same time, the later row wins, unless that station's rows are out of order, when they're refused.
+- Rows may come in any order. If a station has two states at the same time, to the microsecond, the later row wins, unless that station's rows are out of order, when they're refused.
 - Minutes and seconds need two digits. A date with no time is refused. So is a local time that the clocks skip or repeat, unless it has an offset. Only a time that's written with its year first can have one, so the refusal of a repeated time spells out both choices in that form.
+- An offset is taken as written, even if no place has it. So `2027-01-04 06:00-14:00` is one moment, and not a range.
 - `--max-silence` is measured on the wall clock, breaks included, and also applies to the gap before `--logged-until`.
 - Without `--max-silence`, a silence between two rows counts as one long state, and gets a warning if it lasts over an hour. While waiting or blocked, over an hour of it has to be scheduled.

@@ -44,7 +44,8 @@ Scheduled time is the shifts less their breaks. Times are minutes:seconds.
 | Held up | was waiting with the bottleneck upstream, or blocked with it downstream. It's part of Lost |
 
 The exit code is 1 for a mistake in a file, 2 for a wrong option or a file that can't be read, and 3
-if the output was lost. Warnings go to standard error, and head the text report too.
+if the output was lost, or 141 if that's because its pipe was closed. Warnings go to standard error,
+and head the text report too.
 
 ## When the leader is doubted
 The ranking and its leader come from the logged times. Even a short dropout can change the ranking,
@@ -69,6 +70,8 @@ These are proved, for any schedule, rows and options once they've been read:
 - A station's rows are put in order of time, and its state at each second is the one that they give
   under the rules in Input. What `--max-silence` drops is unlogged, and so is the time after its
   last row that `--logged-until` doesn't cover.
+- Putting them in order refuses a log exactly when a station's rows are out of order and give it two
+  states at one time.
 - A station that's waiting, blocked or unlogged is never the bottleneck or a runner-up at that
   second. Nor is one that's been silent for longer than `--max-silence`, or whose log has ended.
 - The bottleneck is exactly the active station, or the stations that tie, with the longest stretch.
@@ -86,6 +89,7 @@ These are proved, for any schedule, rows and options once they've been read:
 The proofs begin after the text is parsed, and end at the totals and verdicts, before they're worded.
 These are only tested:
 - reading files, times and options, and refusing a mistake with its file and line
+- handing each proved step's result to the next
 - telling Sole from Shifting, Runner-up, Lost, Held up, Rank, Share and the times above the tables
 - the warnings, the timeline, and handing the right totals and verdict to each part that's printed
 

@@ -1,8 +1,7 @@
 # Notes
 
 ## Open questions for the owner
-- **Should a log whose times have lost their seconds get a warning?** A spreadsheet that shows only hours and minutes saves them so. Today the last row in each minute has the whole minute, with no word. On a simulated line the leader stayed the same, but its share went from 44.5% to 49.5%, and three lower ranks changed. The alternative is to warn when many of a station's rows have the same time.
-- **Should CSV output protect names from the program that shows it?** Today only a name that could run as a formula gets a `'` before it. So Excel may show the product `007` as 7, or `3-4` as a date, and a control character in a name reaches the terminal, which it can't in the text report. The alternative is to mark or replace those too, but Excel shows the mark, and the names would no longer match the input.
+None.
 
 ## Rules that must always hold
 1. Each station's states add up to the scheduled time, in whole seconds.
@@ -13,6 +12,7 @@
 6. Input that can't be understood is refused, with its file and line, and is never guessed at.
 7. A station that's named with no word of doubt would still lead alone, whatever the stations did in their unlogged seconds.
 8. Where no scheduled second is unlogged, no leader is doubted.
+9. The warning of lost seconds is given exactly when every time in states.csv is a whole minute, and some station has two different states in one minute, whatever the format and the options. It's given once, ahead of any other, and changes nothing else.
 
 ## Other rules
 - A stretch is judged by its whole length in scheduled seconds, and not by how long it has run so far. A change of shift or product doesn't end it, but one unlogged second does.
@@ -31,3 +31,5 @@
 - An offset is taken as written, even if no place has it. So `2027-01-04 06:00-14:00` is one moment, and not a range.
 - `--max-silence` is measured on the wall clock, breaks included, and also applies to the gap before `--logged-until`.
 - Without `--max-silence`, a silence between two rows counts as one long state, and gets a warning if it lasts over an hour. While waiting or blocked, over an hour of it has to be scheduled.
+- For the warning of lost seconds, a whole minute is one on the factory's clocks, even in a zone whose offset once had seconds in it. The two 02:30s of the night when the clocks go back are different minutes.
+- Names in CSV output match the input, control characters and all. Only a name that could run as a formula gets a `'` before it.

@@ -3,7 +3,7 @@ import sim
 import server/scenarios { CommandResult, run_command, start_command, write_file }
 import ./factories { Factory, Silences, ticks_of, with_silences }
 import ./model { Calendar, Case }
-import ./model_input { File, Order, Style, files_of, options_of }
+import ./model_input { File, Order, Style, files_of, log_of, options_of }
 import ./model_output {
   expected_text, expected_timeline, expected_totals, expected_warnings, without_padding,
   without_quotes,
@@ -292,7 +292,8 @@ fn with_files(files: [File], scene: fn()) {
 
 fn printed(case: Case, style: Style, format: Str) -> Text {
   outcome = run_command("in{options_of(case, style)} {format}")
-  warnings = expected_warnings(case).map(warning => "bottleneck: warning: {warning}\n")
+  warnings =
+    expected_warnings(case, log_of(case, style)).map(warning => "bottleneck: warning: {warning}\n")
   expect outcome.stderr == warnings.join("") and outcome.exit_code == 0
   outcome.stdout
 }
@@ -308,7 +309,7 @@ test "the command matches the model, in any zone and however its files are writt
   case = Case { ..with_silences(ticks_of(factory), silences), calendar }
   style = Style { order, is_from_excel, seed }
   with_files(files_of(case, style), () => {
-    expect without_padding(printed(case, style, "")) == expected_text(case)
+    expect without_padding(printed(case, style, "")) == expected_text(case, log_of(case, style))
     expect without_quotes(printed(case, style, "--format timeline")) == expected_timeline(case)
     expect without_quotes(printed(case, style, "--format csv --semicolons"), separator: ';')
       == expected_totals(case)

@@ -52,6 +52,18 @@ pub fn Case.time_at(self, tick: Int) -> Text {
   @calendar.local_time(@second_at(tick)) + @calendar.offset_text(@second_at(tick))
 }
 
+// A row of states.csv. A tick may have several for one station, and the last gives its mark.
+pub data LogRow { tick: Int, fraction: Text, station: Int, mark: Mark }
+
+pub fn Case.has_lost_seconds(self, log: [LogRow]) -> Bool {
+  log.all(row => @calendar.local_time(@second_at(row.tick)).ends_with(":00"))
+    and log.any(row => log.any(other => {
+      other.station == row.station
+        and other.mark != row.mark
+        and @second_at(other.tick).floor_div(60) == @second_at(row.tick).floor_div(60)
+    }))
+}
+
 // `position` is among all the ticks. The product is empty between two runs.
 pub data Scheduled { position: Int, shift: Text, product: Text, marks: List<Mark> }
 

@@ -1,7 +1,7 @@
 // Writes a case's five files, in any of the ways that shouldn't change its report.
 import random
 import unicode
-import ./model { Case, Mark, Name, Tick }
+import ./model { Case, LogRow, Mark, Name, Tick }
 import ./model_output { stations }
 
 pub type Order = by_time | by_station | newest_first | shuffled
@@ -94,11 +94,11 @@ fn Writer.spans(edit self, name: Str, column: Str, name_of: fn(Tick) -> Name?) -
   @file(name, [column, "start", "end"], rows)
 }
 
-fn Writer.state_row(edit self, tick: Int, fraction: Str, station: Int, mark: Mark) -> List<Text> {
-  [@time(tick, fraction), @spelling(stations[station]), @spelling(mark.name)]
+fn Writer.state_row(edit self, row: LogRow) -> List<Text> {
+  [@time(row.tick, row.fraction), @spelling(stations[row.station]), @spelling(row.mark.name)]
 }
 
-fn Writer.states(edit self) -> File {
+fn Writer.log(edit self) -> List<LogRow> {
   var changes = List<(Int, Int, Mark)>()
   for now, tick in @case.ticks {
     for station, found in tick.marks {
@@ -107,7 +107,7 @@ fn Writer.states(edit self) -> File {
   }
 
   if @style.order is :by_station { changes.sort_by(((_, station, _)) => station) }
-  var rows = List<List<Text>>()
+  var rows = List<LogRow>()
   for (now, station, mark) in changes {
     fraction = @fraction()
 
@@ -115,18 +115,30 @@ fn Writer.states(edit self) -> File {
     if @choose(4) == 1 {
       is_clear = not fraction.is_empty() or @style.order is :by_time | :by_station
       earlier = if is_clear { Mark.all[@choose(Mark.all.size)] } else { mark }
-      rows.push(@state_row(now, "", station, earlier))
+      rows.push(LogRow { tick: now, fraction: "", station, mark: earlier })
     }
 
-    rows.push(@state_row(now, fraction, station, mark))
+    rows.push(LogRow { tick: now, fraction, station, mark })
   }
 
+  rows
+}
+
+fn Writer.states(edit self) -> File {
+  var rows = List<List<Text>>()
+  for row in log_of(@case, @style) { rows.push(@state_row(row)) }
   @reorder(edit rows)
   @file("states.csv", ["time", "station", "state"], rows)
 }
 
 fn writer_for(case: Case, style: Style) -> Writer {
   Writer { case, style, rng: random.new(style.seed else 0) }
+}
+
+// The rows that states.csv has in this style.
+pub fn log_of(case: Case, style: Style) -> List<LogRow> {
+  var writer = writer_for(case, style)
+  writer.log()
 }
 
 pub fn files_of(case: Case, style: Style) -> List<File> {

@@ -1,7 +1,7 @@
 // What the program should print, according to the model.
 import csv
 import ./model {
-  Case, Column, Scheduled, Scope, Section, is_beyond_doubt, leaders_at, runners_up_at,
+  Case, Column, LogRow, Scheduled, Scope, Section, is_beyond_doubt, leaders_at, runners_up_at,
 }
 
 // They aren't in the alphabet's order, so that sorting by name would show.
@@ -111,8 +111,14 @@ fn warnings_of(case: Case, station: Int) -> List<Text> {
   warnings
 }
 
-pub fn expected_warnings(case: Case) -> List<Text> {
-  [0, 1, 2].flat_map(station => warnings_of(case, station))
+pub const lost_seconds_warning: Str = "Every time in states.csv is a whole minute, and a station "
+  + "has two states in the same minute, so the ranking may be wrong. "
+  + "If a spreadsheet dropped the seconds, use the logger's own file."
+
+pub fn expected_warnings(case: Case, log: [LogRow]) -> List<Text> {
+  var warnings = [0, 1, 2].flat_map(station => warnings_of(case, station))
+  if case.has_lost_seconds(log) { warnings.insert(0, lost_seconds_warning) }
+  warnings
 }
 
 fn title(scope: Scope) -> Text {
@@ -218,14 +224,14 @@ fn states_table(section: Section) -> List<Text> {
 }
 
 // This has one space between a table's cells. The example's report shows how they're lined up.
-pub fn expected_text(case: Case) -> Text {
+pub fn expected_text(case: Case, log: [LogRow]) -> Text {
   ticks = case.scheduled()
   sections = case.sections()
   var lines: List<Text> = [
     "Shifting bottleneck report. Times are minutes:seconds.",
     wording(ticks, sections[0]).advice,
   ]
-  lines.append(expected_warnings(case).map(warning => "Warning: {warning}"))
+  lines.append(expected_warnings(case, log).map(warning => "Warning: {warning}"))
   for section in sections {
     lines.append(["", "== {title(section.scope)} =="])
     lines.append(findings(ticks, section))

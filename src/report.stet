@@ -3,6 +3,7 @@ import csv
 import zone { Zone }
 import ./analysis { Analysis, analyze }
 import ./csv_report
+import ./lost_seconds
 import ./plan_files
 import ./schedule { Schedule }
 import ./sections { sections_of }
@@ -79,10 +80,14 @@ pub fn make(sheets: Sheets, settings: Settings) -> Report {
   stations = plan_files.read_line(sheets.line)
   schedule = plan_files.read_schedule(sheets.shifts, sheets.breaks, sheets.runs, settings.local)
   var logs = state_log.read_changes(sheets.states, stations, settings.local)
+  var warnings = List<Text>()
+
+  // This has to come before the analysis, which applies the options to the logs.
+  if lost_seconds.is_suspected(logs, settings.local) { warnings.push(lost_seconds.warning) }
+
   analysis = analyze_logs(schedule, edit logs, settings.trust)
   if analysis.periods.spans.is_empty() { fail sheets.shifts.error(1, "no time is scheduled") }
 
-  var warnings = List<Text>()
   for station, name in stations {
     warnings.append(settings.trust.warnings(name, logs[station], analysis.periods, settings.local))
   }

@@ -1,7 +1,7 @@
 // Compares the whole program, from CSV text to its report, with the model.
 import ./factories { Factory, Silences, ticks_of, with_silences }
 import ./model { Case, Mark, Tick, guessed, sole_leader }
-import ./model_input { Style, files_of }
+import ./model_input { Style, files_of, log_of }
 import ./model_output {
   expected_text, expected_timeline, expected_totals, expected_warnings, stations, without_padding,
   without_quotes,
@@ -33,8 +33,9 @@ fn expect_model(case: Case) {
   expect without_quotes(report_on(case, :csv).text) == expected_totals(case)
   expect without_quotes(report_on(case, :timeline).text) == expected_timeline(case)
   made = report_on(case, :text)
-  expect without_padding(made.text) == expected_text(case)
-  expect made.warnings == expected_warnings(case)
+  log = log_of(case, Style {})
+  expect without_padding(made.text) == expected_text(case, log)
+  expect made.warnings == expected_warnings(case, log)
 }
 
 test "any schedule matches the model" (ticks: List<Tick>) { expect_model(Case { ticks }) }

@@ -1,6 +1,7 @@
 #!/usr/bin/env python3
 """Simulates a line in which each product has one slow station, and checks that $PROGRAM finds it.
 Then the slow stations' loggers drop out, and each verdict has to stay the same or be doubted.
+Last, the log loses its seconds, which has to be warned of.
 
 The line has eight arms with no buffers between them, and runs two shifts a day. An argument sets
 the number of days.
@@ -64,6 +65,11 @@ def with_dropouts(rows):
         yield time, name, "unlogged" if is_lost else state
 
 
+def without_seconds(rows):
+    for time, name, state in rows:
+        yield time[:len("2027-03-15 06:00")], name, state
+
+
 def main_bottlenecks():
     run = subprocess.run([os.environ["PROGRAM"], "."], capture_output=True, text=True)
     assert run.returncode == 0 and not run.stderr, run.stderr
@@ -110,3 +116,9 @@ with open("full.csv", newline="") as file:
     write("states.csv", with_dropouts(csv.reader(file)))
 for truth, printed in zip(fully_logged, main_bottlenecks(), strict=True):
     assert printed == truth or printed.endswith("could hide another."), (truth, printed)
+
+with open("full.csv", newline="") as file:
+    write("states.csv", without_seconds(csv.reader(file)))
+run = subprocess.run([os.environ["PROGRAM"], "."], capture_output=True, text=True)
+assert run.returncode == 0 and len(run.stderr.splitlines()) == 1, run.stderr
+assert run.stderr.startswith("bottleneck: warning: Every time in states.csv is a whole minute")

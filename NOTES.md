@@ -32,4 +32,4 @@ None.
 - `--max-silence` is measured on the wall clock, breaks included, and also applies to the gap before `--logged-until`.
 - Without `--max-silence`, a silence between two rows counts as one long state, and gets a warning if it lasts over an hour. While waiting or blocked, over an hour of it has to be scheduled.
 - For the warning of lost seconds, a whole minute is one on the factory's clocks, even in a zone whose offset once had seconds in it. The two 02:30s of the night when the clocks go back are different minutes.
-- Names in CSV output match the input, control characters and all. Only a name that could run as a formula gets a `'` before it.
+- A control character in a name is kept in CSV output, though the text report replaces it.

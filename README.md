@@ -47,6 +47,24 @@ The exit code is 1 for a mistake in a file, 2 for a wrong option or a file that 
 if the output was lost, or 141 if that's because its pipe was closed. Warnings go to standard error,
 and head the text report too.
 
+Names in CSV output match the input, except that one which could run as a formula gets a `'` before
+it. Excel may show a name like `007` as a number, or `3-4` as a date, unless that column is imported
+as text.
+
+## When a log may have lost its seconds
+A spreadsheet that shows only hours and minutes saves its times that way. The last row in each minute
+then gets the whole minute, which can change the ranking, so use the logger's own file. A warning
+comes ahead of any other when both of these are true of states.csv:
+- Every row's time is a whole minute, once fractions of a second are dropped. `06:07` and `06:07:00`
+  are alike.
+- Some station has two rows in the same minute with different states, and `unlogged` counts as one.
+
+All the rows count, even those outside the schedule. `--logged-until`, `--max-silence` and the other
+four files make no difference. The warning changes no advice, verdict, number or exit code.
+
+The log can't show for certain that it lost its seconds. One in which even one time kept its seconds
+gets no such warning.
+
 ## When the leader is doubted
 The ranking and its leader come from the logged times. Even a short dropout can change the ranking,
 because one unlogged second cuts a stretch in two, and a rival's may then be the longest. So every
@@ -72,6 +90,9 @@ These are proved, for any schedule, rows and options once they've been read:
   last row that `--logged-until` doesn't cover.
 - Putting them in order refuses a log exactly when a station's rows are out of order and give it two
   states at one time.
+- A log is suspected of lost seconds exactly when all its times are whole minutes, and a station has
+  two states at one of them. In any other log of whole minutes, no row is overruled by a later one
+  in its minute.
 - A station that's waiting, blocked or unlogged is never the bottleneck or a runner-up at that
   second. Nor is one that's been silent for longer than `--max-silence`, or whose log has ended.
 - The bottleneck is exactly the active station, or the stations that tie, with the longest stretch.
@@ -91,13 +112,16 @@ These are only tested:
 - reading files, times and options, and refusing a mistake with its file and line
 - handing each proved step's result to the next
 - telling Sole from Shifting, Runner-up, Lost, Held up, Rank, Share and the times above the tables
-- the warnings, the timeline, and handing the right totals and verdict to each part that's printed
+- giving the warning when lost seconds are suspected, whatever the format and the options
+- the other warnings, the timeline, and handing the right totals and verdict to each part that's
+  printed
 
 The text report, the CSV, the timeline and the warnings are compared in full with a slow model, on
 generated factories of three stations. Those include both options for silences, rows out of order,
 fractions of a second, each form of time, and zones whose clocks change during a shift. The built
-program also has to find the slow arm in a simulated line of eight. Indexes and sums that aren't
-proved safe are checked as the program runs, and stop it if they fail.
+program also has to find the slow arm in a simulated line of eight, and to warn when that line's log
+loses its seconds. Indexes and sums that aren't proved safe are checked as the program runs, and stop
+it if they fail.
 
 The whole log is held in memory. A simulated year of eight arms, 11 million rows, took 0.9 GB, and
 9 seconds for the report or 7 for CSV.

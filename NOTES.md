@@ -10,9 +10,12 @@ None.
 4. At each moment, the bottleneck is the station with the longest unbroken active stretch.
 5. Every scheduled second counts once, under the shift and the product that it belongs to.
 6. Input that can't be understood is refused, with its file and line, and is never guessed at.
-7. A station that's named with no word of doubt would still lead alone, whatever the stations did in their unlogged seconds.
-8. Where no scheduled second is unlogged, no leader is doubted.
+7. A station that's named as the main bottleneck with no word of doubt would still lead alone, whatever the stations did in their unlogged seconds.
+8. Where no scheduled second is unlogged, no leader is doubted, by bottleneck time or by Saved.
 9. The warning of lost seconds is given exactly when every time in states.csv is a whole minute, and some station has two different states in one minute, whatever the format and the options. It's given once, ahead of any other, and changes nothing else.
+10. A station's Saved is never more than half the time it spent working as the bottleneck, nor more than any other station was logged as waiting or blocked meanwhile.
+11. A station that `--gain` advises alone, with no word of doubt, would still save the most, alone, whatever happened in the unlogged seconds.
+12. Without `--gain`, the column `arms` changes no output and no exit code, whatever it holds.
 
 ## Other rules
 - A stretch is judged by its whole length in scheduled seconds, and not by how long it has run so far. A change of shift or product doesn't end it, but one unlogged second does.
@@ -33,3 +36,6 @@ None.
 - Without `--max-silence`, a silence between two rows counts as one long state, and gets a warning if it lasts over an hour. While waiting or blocked, over an hour of it has to be scheduled.
 - For the warning of lost seconds, a whole minute is one on the factory's clocks, even in a zone whose offset once had seconds in it. The two 02:30s of the night when the clocks go back are different minutes.
 - A control character in a name is kept in CSV output, though the text report replaces it.
+- A number of arms is written in digits alone, so `02` is 2, and `+2` and `2.0` are refused. With `--gain`, a second column called `arms` is refused too.
+- A station with 0 arms can still be another's next limit. On a line of one station, Saved is the whole Cut.
+- A station that's unlogged has no slack then, so a dropout can lower another's Saved, and make it that one's next limit.

@@ -1,9 +1,10 @@
 // Reads the line's order, and the shifts, breaks and product runs.
 import unicode
 import zone { Zone }
+import ./gain { Arms }
 import ./local_time { second_of }
 import ./schedule { Schedule }
-import ./sheet { Sheet }
+import ./sheet { Row, Sheet }
 import ./timeline { Span, Timeline }
 
 // Returns the stations' names, from the first on the line to the last.
@@ -17,6 +18,24 @@ pub fn read_line(sheet: Sheet) -> List<Text> {
 
   if stations.is_empty() { fail sheet.error(1, "there are no stations") }
   stations
+}
+
+fn parse_arms(written: Str) -> Arms? { Arms.of(try written.parse_digits(10)) }
+
+fn arms_in_row(row: Row) -> Arms {
+  written = row.cell("arms") catch _ { fail row.error("the number of arms is empty") }
+  parse_arms(written) else fail row.error("\"{written}\" isn't a whole number of arms from 0 to 99")
+}
+
+// Returns the arms of each of the stations that `read_line` found in this sheet.
+pub fn read_arms(sheet: Sheet, stations: [Text]) -> List<Arms> {
+  if not sheet.has_column("arms", beside: ["station"]) {
+    return List.filled(stations.size, Arms(1))
+  }
+
+  var arms = List<Arms>()
+  sheet.each_row(["station", "arms"], row => arms.push(arms_in_row(row)))
+  arms
 }
 
 fn read_spans(sheet: Sheet, name_column: Str, local: Zone) -> Timeline<Text> {

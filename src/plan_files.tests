@@ -90,3 +90,28 @@ test "a Danish spreadsheet's cells may have commas, which it doesn't quote" {
   expect stations_in("station\r\nSvejs, venstre\r\n") == "Svejs, venstre"
   expect stations_in("station;mærke, model, år\r\nSvejs;UR, 5e, 2020\r\n") == "Svejs"
 }
+
+fn arms_in(text: Str) -> Text {
+  sheet = Sheet { name: "f", text }
+  read_arms(sheet, read_line(sheet)).map(arms => "{arms}").join(", ") catch e { e.message() }
+}
+
+test "each station has one arm, unless there's a column for them" {
+  expect arms_in("station\nLoad\nWeld, 2\n") == "1, 1"
+  expect arms_in("station;note, arms\nLoad;a, 2\n") == "1"
+  expect arms_in("station,arms\nOven,0\n,\nLoad, 02 \nWeld,99\n") == "0, 2, 99"
+  expect arms_in(
+    "\u{feff} ARMS ;note;Station\r\n3;a, b;Svejs\r\n".replace(";", each(";", "\t", "|"))
+  ) == "3"
+}
+
+test "any other number of arms is refused, with its line" {
+  written = each("two", "100", "-1", "-0", "+2", "2.0", "1,5", "1 2", "1e1", "99999999999999999999")
+  expect arms_in("station;arms\nLoad;1\n\nWeld;{written}\n")
+    == "f, line 4: \"{written}\" isn't a whole number of arms from 0 to 99"
+}
+
+test "a number of arms has to be given, and only once" {
+  expect arms_in("station,arms\nLoad,{each("", " ")}\n") == "f, line 2: the number of arms is empty"
+  expect arms_in("station,arms,Arms\nLoad,1,1\n") == "f, line 1: two columns have the same name"
+}

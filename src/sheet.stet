@@ -53,6 +53,14 @@ pub fn Sheet.each_row(self, columns: [Str], handle: fn(Row) fails InputError) {
   @read_rows(columns, handle) catch csv.ParseError(e) { fail @error(e.line, "{e.kind.message()}") }
 }
 
+// Says whether the header that has the columns `beside` has this one too. It's for `each_row` to
+// refuse a header that can't be read.
+pub fn Sheet.has_column(self, column: Str, beside: [Str]) -> Bool {
+  var reader = csv.reader(@text, @separator(beside))
+  header = read_header(edit reader) catch _ { return false }
+  header.any(name => name == column)
+}
+
 fn read_header(edit reader: csv.Reader) -> List<Text> {
   if reader.next() { reader.row.map(name => name.trim().lower_ascii()) } else { [] }
 }

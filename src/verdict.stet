@@ -2,7 +2,6 @@
 import ./bounds { Bounds, bounds_in, least, most }
 import ./roles { Grid }
 import ./sections { Section }
-import ./summary { Summary }
 
 // A station is given by its position on the line.
 pub type Verdict =
@@ -11,38 +10,29 @@ pub type Verdict =
   | clear(Int)
   | doubtful(Int)  // It leads as logged, but the unlogged time could hide another winner.
 
-spec fn logged_time(summary: Summary, station: Int) -> Int {
-  require 0 <= station < summary.tallies.size
-
-  summary.tallies[station].sole + summary.tallies[station].shifting
+// The station has some time, and no other has more.
+spec fn has_most_time(times: [Int], station: Int) -> Bool {
+  0 <= station < times.size
+    and times[station] > 0
+    and every other in 0..times.size { times[other] <= times[station] }
 }
 
-// The station has been the bottleneck, and no other has been for longer.
-spec fn has_most_time(summary: Summary, station: Int) -> Bool {
-  0 <= station < summary.tallies.size
-    and logged_time(summary, station) > 0
-    and every other in 0..summary.tallies.size {
-      logged_time(summary, other) <= logged_time(summary, station)
-    }
-}
-
-// The verdict names exactly the stations with the most logged time, in the line's order.
-spec fn Verdict.names_the_leaders(self, summary: Summary) -> Bool {
-  count = summary.tallies.size
+// The verdict names exactly the stations with the most time, in the line's order.
+pub spec fn Verdict.names_the_leaders(self, times: [Int]) -> Bool {
+  count = times.size
   match self {
-    :nobody => every station in 0..count { logged_time(summary, station) <= 0 }
+    :nobody => every station in 0..count { times[station] <= 0 }
     :tie(tied) => tied.size >= 2
-      and tied == range_list(0, count).filter(station => has_most_time(summary, station))
-    :clear(leader) | :doubtful(leader) => has_most_time(summary, leader)
-      and every rival in 0..count {
-        rival == leader or logged_time(summary, rival) < logged_time(summary, leader)
-      }
+      and tied == range_list(0, count).filter(station => has_most_time(times, station))
+    :clear(leader) | :doubtful(leader) => has_most_time(times, leader)
+      and every rival in 0..count { rival == leader or times[rival] < times[leader] }
   }
 }
 
-fn verdict_of(summary: Summary, bounds: [Bounds]) -> Verdict {
-  require bounds.size == summary.tallies.size
-  claim result.names_the_leaders(summary)
+// `times` has the seconds that the stations are compared by, as logged.
+pub fn verdict_of(times: [Int], bounds: [Bounds]) -> Verdict {
+  require bounds.size == times.size
+  claim result.names_the_leaders(times)
   claim if result is :clear(winner) | :doubtful(winner) {
     0 <= winner < bounds.size
       and (result is :clear(_)) == every rival in 0..bounds.size {
@@ -50,7 +40,6 @@ fn verdict_of(summary: Summary, bounds: [Bounds]) -> Verdict {
       }
   }
 
-  times = summary.tallies.map(tally => tally.bottleneck())
   leader = times.find_max_by(time => time) else return :nobody
   if times[leader] <= 0 { return :nobody }
   stations = List.filled_by(times.size, station => station)
@@ -61,7 +50,7 @@ fn verdict_of(summary: Summary, bounds: [Bounds]) -> Verdict {
     prove tied.has(leader)
     prove stations == range_list(0, times.size)
     prove every station in stations {
-      (times[station] == times[leader]) == has_most_time(summary, station)
+      (times[station] == times[leader]) == has_most_time(times, station)
     }
 
     return :tie(tied)
@@ -81,7 +70,12 @@ spec fn is_beyond_doubt(grid: Grid, chosen: [Size], leader: Int) -> Bool {
 // section can cut a stretch that reaches into another.
 pub fn verdicts_of(grid: Grid, sections: [Section]) -> List<Verdict> {
   claim result.size == sections.size
-  claim every index, found in result { found.names_the_leaders(sections[index].summary) }
+  claim every index, found in result {
+    found.names_the_leaders(
+      sections[index].summary.tallies.map(tally => tally.sole + tally.shifting)
+    )
+  }
+
   claim every index, found in result {
     if found is :clear(leader) | :doubtful(leader) {
       0 <= leader < grid.states.size
@@ -90,5 +84,7 @@ pub fn verdicts_of(grid: Grid, sections: [Section]) -> List<Verdict> {
   }
 
   bounds = bounds_in(grid, sections)
-  List.filled_by(sections.size, index => verdict_of(sections[index].summary, bounds[index]))
+  List.filled_by(sections.size, index => {
+    verdict_of(sections[index].summary.tallies.map(tally => tally.bottleneck()), bounds[index])
+  })
 }

@@ -124,6 +124,27 @@ pub fn sections_of(analysis: Analysis) -> List<Section> {
     + sections_by(analysis, :by_product_and_shift)
 }
 
+// The positions of the sections for one product and one shift that a scope is made up of.
+pub spec fn parts_in(sections: [Section], scope: Scope) -> [Int] {
+  range_list(0, sections.size)
+    .filter(part => sections[part].scope is :product_in_shift(slot) and scope.includes(slot))
+}
+
+// Returns each section's parts. A section for one product and one shift is its own only part. There
+// may be thousands, if each order is a product, so they aren't compared in pairs.
+pub fn parts_of(sections: [Section]) -> List<List<Int>> {
+  claim result.size == sections.size
+  claim every index, parts in result { parts == parts_in(sections, sections[index].scope) }
+
+  var parts = Map<Scope, List<Int>>()
+  for part, section in sections {
+    :product_in_shift(slot) = section.scope else continue
+    for grouping in Grouping.all { parts.get_or_insert(grouping.scope_of(slot), []).push(part) }
+  }
+
+  sections.map(section => parts.get(section.scope) else panic("a section has scheduled time"))
+}
+
 proof fn positions_are_a_range(analysis: Analysis, scope: Scope, positions: [Size]) {
   require positions.size <= analysis.slices.spans.size,
     every index, slice in positions { slice == index }

@@ -18,3 +18,8 @@ test "there's a section for everything, each product, each shift and each pair t
       (:product_in_shift(Slot { shift: "e", product: none }), 1, 1),
     ]
 }
+
+test "a section's parts are those for one product and one shift that lie in it" {
+  sections = sections_of(analysis_of("dddeee dd", " b", "ppppq  pp", ["####.#.#."]))
+  expect parts_of(sections) == [[6, 7, 8, 9], [6, 7], [8], [9], [6], [7, 8, 9], [6], [7], [8], [9]]
+}

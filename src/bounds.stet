@@ -7,8 +7,12 @@ import ./stretches { stretch_total, stretch_totals }
 
 pub data Bounds { least: Int, most: Int }
 
+pub fn filled(state: State, guess: State) -> State {
+  if state is :unlogged { guess } else { state }
+}
+
 pub fn filled_in(row: [State], guess: State) -> List<State> {
-  row.map(state => if state is :unlogged { guess } else { state })
+  row.map(state => filled(state, guess))
 }
 
 pub spec fn stretch_if(grid: Grid, station: Int, slice: Int, guess: State) -> Int {
@@ -87,7 +91,7 @@ fn top_stretches(grid: Grid, guess: State) -> List<TopTwo> {
   tops
 }
 
-fn bottlenecks_if(grid: Grid, own: State, others: State) -> List<List<Bool>> {
+pub fn bottlenecks_if(grid: Grid, own: State, others: State) -> List<List<Bool>> {
   claim result.size == grid.states.size
   claim every row in result { row.size == grid.seconds.size }
   claim every station, row in result {

@@ -1,8 +1,9 @@
 // Estimates how much time one more arm would save at each station.
-import ./bounds { bottlenecks_if, filled }
+import ./bounds { Bounds, bottlenecks_if, filled }
 import ./roles { Grid }
 import ./sections { Section, parts_of }
 import ./states { State }
+import ./verdict { Verdict, verdict_of }
 
 // How many arms a station has now. With 0, it can't take one.
 pub type Arms = Int where 0 <= it <= 99
@@ -19,6 +20,8 @@ pub data Saving {
 data Guess { own: State, others: State }
 
 const as_logged = Guess { own: :unlogged, others: :unlogged }
+const at_worst = Guess { own: :waiting, others: :working }
+const at_best = Guess { own: :working, others: :waiting }
 
 fn slack_of(grid: Grid, chosen: [Size], station: Size, guess: State) -> Int {
   chosen.sum(slice => if filled(grid.states[station][slice], guess) is :waiting | :blocked {
@@ -92,13 +95,24 @@ fn savings_if(grid: Grid, sections: [Section], arms: [Arms], guess: Guess) -> Li
   })
 }
 
-// One section's savings, in the line's order.
-pub data Estimate { savings: List<Saving> }
+// One section's savings, in the line's order, and the station that saves the most.
+pub data Estimate { savings: List<Saving>, advice: Verdict }
 
 // Returns an estimate for each section.
 pub fn estimates_of(grid: Grid, sections: [Section], arms: [Arms]) -> List<Estimate> {
   require arms.size == grid.states.size
 
   logged = savings_if(grid, sections, arms, as_logged)
-  List.filled_by(sections.size, index => Estimate { savings: logged.map(row => row[index]) })
+  worst = savings_if(grid, sections, arms, at_worst)
+  best = savings_if(grid, sections, arms, at_best)
+  List.filled_by(sections.size, index => {
+    savings = logged.map(row => row[index])
+    bounds = List.filled_by(arms.size, station => Bounds {
+      least: worst[station][index].saved,
+      most: best[station][index].saved,
+    })
+
+    advice = verdict_of(savings.map(saving => saving.saved), bounds)
+    Estimate { savings, advice }
+  })
 }

@@ -47,3 +47,26 @@ test "a cut is rounded down once for each product and shift, and not for each ru
   expect estimate_on(["######"], [1], runs: "pppqqq").savings[0].saved == 2
   expect estimate_on(["######"], [1], runs: "pqpqqq").savings[0].saved == 3
 }
+
+test "the advice passes over a bottleneck that was mostly down, or can't take an arm" {
+  expect estimate_on(["######>>>>", "......####"], [1, 1]).advice == :clear(0)
+  expect estimate_on(["!!!!##>>>>", "......####"], [1, 1]).advice == :clear(1)
+  expect estimate_on(["######>>>>", "......####"], [0, 1]).advice == :clear(1)
+  expect estimate_on(["######>>>>", "......####"], [0, 0]).advice == :nobody
+}
+
+test "the leader's least Saved has to be more than a rival's most, and not just equal" {
+  expect estimate_on(["####>>>>", ".....?##"], [1, 1]).advice == :clear(0)
+  expect estimate_on(["####>>>>", "....??##"], [1, 1]).advice == :doubtful(0)
+}
+
+test "a third station's dropout casts doubt if it could have been a rival's slack" {
+  expect estimate_on(["####>>>>>>", "....######", ".....##.##"], [1, 1, 0]).advice == :tie([0, 1])
+  expect estimate_on(["####>>>>>>", "....######", ".....##?##"], [1, 1, 0]).advice == :doubtful(0)
+  expect estimate_on(["####>>>>>>", "....######", ".....#####"], [1, 1, 0]).advice == :clear(0)
+}
+
+test "a tie is never doubted, and nor is a station with no rival" {
+  expect estimate_on(["##>>??", "..##.."], [1, 1]).advice == :tie([0, 1])
+  expect estimate_on(["##??"], [1]).advice == :clear(0)
+}

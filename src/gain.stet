@@ -16,6 +16,10 @@ pub data Saving {
   next_limits: List<Int> = [],  // These stations had too little slack for it to save its whole cut.
 }
 
+pub fn Saving.next_limit_names(self, stations: [Text]) -> Text {
+  @next_limits.map(station => stations[station]).join(" + ")
+}
+
 // The states to put in place of a station's own unlogged time, and of every other station's.
 data Guess { own: State, others: State }
 
@@ -97,6 +101,12 @@ fn savings_if(grid: Grid, sections: [Section], arms: [Arms], guess: Guess) -> Li
 
 // One section's savings, in the line's order, and the station that saves the most.
 pub data Estimate { savings: List<Saving>, advice: Verdict }
+
+// Returns the stations' positions, with the most saved first. A tie keeps the line's order.
+pub fn Estimate.ranking(self) -> List<Int> {
+  stations = List.filled_by(@savings.size, station => station)
+  stations.sorted_by(station => -@savings[station].saved)
+}
 
 // Returns an estimate for each section.
 pub fn estimates_of(grid: Grid, sections: [Section], arms: [Arms]) -> List<Estimate> {

@@ -15,6 +15,7 @@ type Silence = Duration where it >= 1s, "has to be at least 1s"
 data Options {
   folder: cli.File,  // has line.csv, shifts.csv, breaks.csv, runs.csv and states.csv
   format: report.Format = :text,  // what to print
+  gain: Bool,  // estimate what one more arm would gain at each station
   semicolons: Bool,  // separate CSV output with semicolons, as Danish Excel expects
   logged_until: Text?,  // each station kept its last state until this time
   max_silence: Silence?,  // treat a longer gap between a station's rows as unlogged
@@ -51,6 +52,10 @@ fn stop(exit_code: u8, message: Str) -> u8 {
 type BadOption { message: Text }
 
 fn settings_of(options: Options) -> report.Settings {
+  if options.gain and options.format is :timeline {
+    fail BadOption { message: "--gain can't be used with --format timeline" }
+  }
+
   local = tzdata.load(options.zone)
     else fail BadOption { message: "--zone needs a name like Europe/Copenhagen" }
   var trust = Trust { max_silence: options.max_silence?.seconds() }
@@ -63,7 +68,7 @@ fn settings_of(options: Options) -> report.Settings {
   }
 
   separator: csv.Separator = if options.semicolons { ';' } else { ',' }
-  report.Settings { local, trust, format: options.format, separator }
+  report.Settings { local, trust, format: options.format, separator, shows_gain: options.gain }
 }
 
 fn main() -> u8 {

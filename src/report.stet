@@ -3,6 +3,7 @@ import csv
 import zone { Zone }
 import ./analysis { Analysis, analyze }
 import ./csv_report
+import ./gain { estimates_of }
 import ./lost_seconds
 import ./plan_files
 import ./schedule { Schedule }
@@ -22,6 +23,7 @@ pub data Settings {
   trust: Trust = Trust {},
   format: Format = :text,
   separator: csv.Separator = ',',
+  shows_gain: Bool = false,
 }
 
 pub data Report { text: Text, warnings: List<Text> }
@@ -78,6 +80,7 @@ fn analyze_logs(schedule: Schedule, edit logs: List<List<Change>>, trust: Trust)
 
 pub fn make(sheets: Sheets, settings: Settings) -> Report {
   stations = plan_files.read_line(sheets.line)
+  arms = if settings.shows_gain { some(plan_files.read_arms(sheets.line, stations)) } else { none }
   schedule = plan_files.read_schedule(sheets.shifts, sheets.breaks, sheets.runs, settings.local)
   var logs = state_log.read_changes(sheets.states, stations, settings.local)
   var warnings = List<Text>()
@@ -93,7 +96,11 @@ pub fn make(sheets: Sheets, settings: Settings) -> Report {
   }
 
   text = match settings.format {
-    :text => text_report.render(analysis.grid, sections_of(analysis), stations, warnings)
+    :text => {
+      sections = sections_of(analysis)
+      estimates = arms.map(counts => estimates_of(analysis.grid, sections, counts))
+      text_report.render(analysis.grid, sections, estimates, stations, warnings)
+    }
     :csv => csv_report.totals(sections_of(analysis), stations, settings.separator)
     :timeline => csv_report.timeline(analysis, stations, settings.local, settings.separator)
   }

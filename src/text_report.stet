@@ -1,6 +1,7 @@
 // Lays the sections out for a person to read.
 import printf
 import unicode
+import ./gain { Estimate, Saving }
 import ./local_time { minutes }
 import ./roles { Grid }
 import ./sections { Scope, Section }
@@ -81,14 +82,49 @@ fn names_of(chosen: [Int], stations: [Text]) -> Text {
   chosen.map(station => stations[station]).join(" and ")
 }
 
+const no_advice: Str = "The log doesn't show where one more arm would help."
+
 fn advice(found: Verdict, stations: [Text]) -> Text {
   match found {
-    :nobody => "The log doesn't show where one more arm would help."
+    :nobody => no_advice
     :tie(tied) =>
       "{names_of(tied, stations)} tie, so one more arm at just one of them may help little."
     :clear(station) => "One more arm should help most at {stations[station]}."
     :doubtful(station) =>
       "{stations[station]} leads, but too much is unlogged to be sure that an arm belongs there."
+  }
+}
+
+// The same output would have taken the scheduled time less what's saved.
+fn gain_percent(saving: Saving, scheduled: Int) -> Text {
+  percent(saving.saved, scheduled - saving.saved)
+}
+
+fn gain_table(estimate: Estimate, scheduled: Int, stations: [Text]) -> Text {
+  var rows: List<List<Text>> = [["Station", "Arms", "Limiting", "Saved", "Gain", "Next limit"]]
+  for station in estimate.ranking() {
+    saving = estimate.savings[station]
+    rows.push([
+      stations[station],
+      "{saving.arms}",
+      minutes(saving.limiting),
+      minutes(saving.saved),
+      gain_percent(saving, scheduled),
+      if saving.next_limits.is_empty() { "-" } else { saving.next_limit_names(stations) },
+    ])
+  }
+
+  station_table(rows)
+}
+
+fn gain_advice(estimate: Estimate, scheduled: Int, stations: [Text]) -> Text {
+  gains = estimate.savings.map(saving => "about {gain_percent(saving, scheduled)} more output")
+  match estimate.advice {
+    :nobody => no_advice
+    :tie(tied) => "{names_of(tied, stations)} tie, each with {gains[tied[0]]}."
+    :clear(station) => "One more arm should help most at {stations[station]}, for {gains[station]}."
+    :doubtful(station) =>
+      "{stations[station]} leads with {gains[station]}, but too much is unlogged to be sure."
   }
 }
 
@@ -127,16 +163,32 @@ fn section_text(section: Section, found: Verdict, stations: [Text]) -> Text {
   "{heading}\n{ranking_table(summary, stations)}\n{states_table(summary, stations)}"
 }
 
-// The first section has to be the one that covers everything.
-pub fn render(grid: Grid, sections: [Section], stations: [Text], warnings: [Text]) -> Text {
+fn gain_text(estimate: Estimate, scheduled: Int, stations: [Text]) -> Text {
+  gain_table(estimate, scheduled, stations)
+    + printable([gain_advice(estimate, scheduled, stations)])
+}
+
+// The first section has to be the one that covers everything. With --gain, each has an estimate.
+pub fn render(
+  grid: Grid,
+  sections: [Section],
+  estimates: List<Estimate>?,
+  stations: [Text],
+  warnings: [Text],
+) -> Text {
   verdicts = verdicts_of(grid, sections)
-  var text = printable([
-    "Shifting bottleneck report. Times are minutes:seconds.",
-    advice(verdicts[0], stations),
-  ])
+  main_advice = match estimates {
+    some(found) => gain_advice(found[0], sections[0].summary.scheduled, stations)
+    none => advice(verdicts[0], stations)
+  }
+
+  var text = printable(["Shifting bottleneck report. Times are minutes:seconds.", main_advice])
   text.add(printable(warnings.map(warning => "Warning: {warning}")))
   for index, section in sections {
     text.add("\n{section_text(section, verdicts[index], stations)}")
+    if estimates is some(found) {
+      text.add("\n{gain_text(found[index], section.summary.scheduled, stations)}")
+    }
   }
 
   text

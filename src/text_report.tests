@@ -1,9 +1,10 @@
 import ./fixtures { analysis_of }
+import ./gain { estimates_of }
 import ./sections { sections_of }
 
 fn report_on(stations: [Str], names: [Text]) -> Text {
   analysis = analysis_of("dddd", "", "", stations)
-  render(analysis.grid, sections_of(analysis), names, [])
+  render(analysis.grid, sections_of(analysis), none, names, [])
 }
 
 fn advice_on(stations: [Str]) -> Text { report_on(stations, ["Load", "Weld"]).lines()[1] }
@@ -19,6 +20,19 @@ test "the advice says no more than the log shows" {
 
 test "a name can't send control characters to the terminal" {
   expect not report_on(["####"], ["a\u{1b}[2J"]).contains("\u{1b}")
+}
+
+test "nor can a name in the advice on gain, or as a next limit" {
+  analysis = analysis_of("dddd", "", "", ["####", ".###"])
+  sections = sections_of(analysis)
+  estimates = estimates_of(analysis.grid, sections, [1, 1])
+  text = render(analysis.grid, sections, estimates, ["a\u{1b}", "b\u{1b}"], [])
+  expect not text.contains("\u{1b}")
+  expect text.replace("\u{fffd}", "?").lines().last_items(3) == [
+    "a?          1      0:04   0:01  33.3%          b?",
+    "b?          1      0:00   0:00   0.0%           -",
+    "One more arm should help most at a?, for about 33.3% more output.",
+  ]
 }
 
 expect minutes(27_005) == "450:05"

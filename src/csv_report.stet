@@ -2,6 +2,7 @@
 import csv
 import zone { Zone }
 import ./analysis { Analysis }
+import ./gain { Estimate }
 import ./local_time
 import ./sections { Scope, Section }
 
@@ -9,6 +10,8 @@ const header: List<Text> = [
   "scope", "product", "shift", "station", "scheduled", "bottleneck", "sole", "shifting",
   "runner_up", "working", "waiting", "blocked", "down", "changeover", "unlogged", "lost", "held_up",
 ]
+
+const gain_header: List<Text> = ["arms", "limiting", "saved", "next_limit", "advice"]
 
 fn scope_cells(scope: Scope) -> List<Text> {
   match scope {
@@ -19,13 +22,37 @@ fn scope_cells(scope: Scope) -> List<Text> {
   }
 }
 
+fn gain_cells(estimate: Estimate, station: Size, stations: [Text]) -> List<Text> {
+  saving = estimate.savings[station]
+  advice = match estimate.advice {
+    :clear(leader) if leader == station => "best"
+    :doubtful(leader) if leader == station => "doubtful"
+    :tie(tied) if tied.has(station) => "tie"
+    :clear(_) | :doubtful(_) | :tie(_) | :nobody => ""
+  }
+
+  [
+    "{saving.arms}",
+    "{saving.limiting}",
+    "{saving.saved}",
+    saving.next_limit_names(stations),
+    advice,
+  ]
+}
+
 // Without the byte-order mark, Excel garbles æ, ø and å.
 fn finish(take writer: csv.Writer) -> Text { "\u{feff}{writer.take_text()}" }
 
-pub fn totals(sections: [Section], stations: [Text], separator: csv.Separator) -> Text {
+// With --gain, each section has an estimate.
+pub fn totals(
+  sections: [Section],
+  estimates: List<Estimate>?,
+  stations: [Text],
+  separator: csv.Separator,
+) -> Text {
   var writer = csv.Writer.for_people(separator, line_ending: :lf)
-  writer.write_row(header)
-  for section in sections {
+  writer.write_row(if estimates is none { header } else { header + gain_header })
+  for index, section in sections {
     for station, tally in section.summary.tallies {
       numbers = [
         section.summary.scheduled,
@@ -42,9 +69,10 @@ pub fn totals(sections: [Section], stations: [Text], separator: csv.Separator) -
         tally.lost(),
         tally.held_up,
       ]
-      writer.write_row(
+      var cells =
         scope_cells(section.scope) + [stations[station]] + numbers.map(number => "{number}")
-      )
+      if estimates is some(found) { cells.append(gain_cells(found[index], station, stations)) }
+      writer.write_row(cells)
     }
   }
 

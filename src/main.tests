@@ -749,6 +749,52 @@ test "--gain advises nobody, when two stations limit the line together" with sce
   })
 }
 
+test "--gain adds five columns to the CSV" with scenarios {
+  with_example(() => {
+    write_minutes("06:30", [
+      "06:00,Load,working", "06:00,Weld,waiting", "06:00,Oven,waiting", "06:08:01,Load,blocked",
+      "06:08:01,Weld,changeover", "06:10,Weld,working", "06:20,Weld,blocked",
+      "06:20,Oven,working", "06:40,Load,unlogged", "06:40,Weld,unlogged", "06:40,Oven,unlogged",
+    ])
+    write_file("in/line.csv", "station,arms\nLoad,1\nWeld,2\nOven,0\n")
+    shifts = """
+      shift,start,end
+      Day,2027-01-04 06:00:00,2027-01-04 06:15:00
+      Evening,2027-01-04 06:15:00,2027-01-04 06:40:00
+      """
+    write_file("in/shifts.csv", shifts)
+    stdout = """
+      \u{feff}scope;product;shift;station;scheduled;bottleneck;sole;shifting;runner_up;working;waiting;blocked;down;changeover;unlogged;lost;held_up;arms;limiting;saved;next_limit;advice
+      all;;;Load;2400;481;481;0;0;481;0;1919;0;0;0;1919;1919;1;481;240;;best
+      all;;;Weld;2400;719;719;0;0;600;481;1200;0;119;0;1800;1681;2;600;200;;
+      all;;;Oven;2400;1200;1200;0;0;1200;1200;0;0;0;0;1200;1200;0;1200;0;;
+      product;Hinge;;Load;1800;481;481;0;0;481;0;1319;0;0;0;1319;1319;1;481;240;;best
+      product;Hinge;;Weld;1800;719;719;0;0;600;481;600;0;119;0;1200;1081;2;600;200;;
+      product;Hinge;;Oven;1800;600;600;0;0;600;1200;0;0;0;0;1200;1200;0;600;0;;
+      product;;;Load;600;0;0;0;0;0;0;600;0;0;0;600;600;1;0;0;;
+      product;;;Weld;600;0;0;0;0;0;0;600;0;0;0;600;600;2;0;0;;
+      product;;;Oven;600;600;600;0;0;600;0;0;0;0;0;0;0;0;600;0;;
+      shift;;Day;Load;900;481;481;0;0;481;0;419;0;0;0;419;419;1;481;240;;best
+      shift;;Day;Weld;900;419;419;0;0;300;481;0;0;119;0;600;481;2;300;100;;
+      shift;;Day;Oven;900;0;0;0;0;0;900;0;0;0;0;900;900;0;0;0;;
+      shift;;Evening;Load;1500;0;0;0;0;0;0;1500;0;0;0;1500;1500;1;0;0;;
+      shift;;Evening;Weld;1500;300;300;0;0;300;0;1200;0;0;0;1200;1200;2;300;100;;best
+      shift;;Evening;Oven;1500;1200;1200;0;0;1200;300;0;0;0;0;300;300;0;1200;0;;
+      product_shift;Hinge;Day;Load;900;481;481;0;0;481;0;419;0;0;0;419;419;1;481;240;;best
+      product_shift;Hinge;Day;Weld;900;419;419;0;0;300;481;0;0;119;0;600;481;2;300;100;;
+      product_shift;Hinge;Day;Oven;900;0;0;0;0;0;900;0;0;0;0;900;900;0;0;0;;
+      product_shift;Hinge;Evening;Load;900;0;0;0;0;0;0;900;0;0;0;900;900;1;0;0;;
+      product_shift;Hinge;Evening;Weld;900;300;300;0;0;300;0;600;0;0;0;600;600;2;300;100;;best
+      product_shift;Hinge;Evening;Oven;900;600;600;0;0;600;300;0;0;0;0;300;300;0;600;0;;
+      product_shift;;Evening;Load;600;0;0;0;0;0;0;600;0;0;0;600;600;1;0;0;;
+      product_shift;;Evening;Weld;600;0;0;0;0;0;0;600;0;0;0;600;600;2;0;0;;
+      product_shift;;Evening;Oven;600;600;600;0;0;600;0;0;0;0;0;0;0;0;600;0;;
+
+      """
+    expect run_command("in --gain --format csv --semicolons") == CommandResult { stdout }
+  })
+}
+
 test "a wrong number of arms is refused with --gain, and ignored without it" with scenarios {
   with_example(() => {
     write_minutes("06:30", log_with_fault)

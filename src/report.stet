@@ -96,12 +96,15 @@ pub fn make(sheets: Sheets, settings: Settings) -> Report {
   }
 
   text = match settings.format {
-    :text => {
+    :text | :csv => {
       sections = sections_of(analysis)
       estimates = arms.map(counts => estimates_of(analysis.grid, sections, counts))
-      text_report.render(analysis.grid, sections, estimates, stations, warnings)
+      if settings.format is :text {
+        text_report.render(analysis.grid, sections, estimates, stations, warnings)
+      } else {
+        csv_report.totals(sections, estimates, stations, settings.separator)
+      }
     }
-    :csv => csv_report.totals(sections_of(analysis), stations, settings.separator)
     :timeline => csv_report.timeline(analysis, stations, settings.local, settings.separator)
   }
 

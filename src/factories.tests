@@ -75,3 +75,10 @@ pub fn with_silences(ticks: [Tick], silences: Silences) -> Case {
     max_silence: silences.max_silence.map(count => (count + 2) * tick_seconds - shortfall),
   }
 }
+
+// With more arms than this, a short case would seldom save a second.
+pub type ArmCount = Int where 0 <= it <= 3
+
+pub fn with_gain(case: Case, arms: [ArmCount; 3]?) -> Case {
+  Case { ..case, arms: arms.map(column => column.map(count => Int(count))), shows_gain: true }
+}

@@ -1,7 +1,7 @@
 // These tests run the real main on a simulated machine, which starts with the example's files.
 import sim
 import server/scenarios { CommandResult, run_command, start_command, write_file }
-import ./factories { Factory, Silences, ticks_of, with_silences }
+import ./factories { ArmCount, Factory, Silences, ticks_of, with_gain, with_silences }
 import ./model { Calendar, Case }
 import ./model_input { File, Order, Style, files_of, log_of, options_of }
 import ./model_output {
@@ -863,6 +863,21 @@ test "the command matches the model, in any zone and however its files are writt
   with_files(files_of(case, style), () => {
     expect without_padding(printed(case, style, "")) == expected_text(case, log_of(case, style))
     expect without_quotes(printed(case, style, "--format timeline")) == expected_timeline(case)
+    expect without_quotes(printed(case, style, "--format csv --semicolons"), separator: ';')
+      == expected_totals(case)
+  })
+}
+
+test "--gain matches the model, with every other option" (
+  factory: Factory,
+  silences: Silences,
+  calendar: Calendar,
+  arms: [ArmCount; 3]?,
+  style: Style,
+) with scenarios {
+  case = with_gain(Case { ..with_silences(ticks_of(factory), silences), calendar }, arms)
+  with_files(files_of(case, style), () => {
+    expect without_padding(printed(case, style, "")) == expected_text(case, log_of(case, style))
     expect without_quotes(printed(case, style, "--format csv --semicolons"), separator: ';')
       == expected_totals(case)
   })

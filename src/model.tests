@@ -43,6 +43,8 @@ pub data Case {
   tick_seconds: Int = 1,
   logged_until: Int? = none,  // This is a tick's position.
   max_silence: Int? = none,   // This is in seconds.
+  arms: List<Int>? = none,    // This is a column of line.csv.
+  shows_gain: Bool = false,
 }
 
 pub fn Case.second_at(self, tick: Int) -> Int { @calendar.middle + (tick - 8) * @tick_seconds }
@@ -171,7 +173,7 @@ fn columns_at(ticks: [Scheduled], station: Int, now: Int) -> List<Column> {
 // A section's product or shift is none if it covers them all.
 pub data Scope { product: Text?, shift: Text? }
 
-fn scopes_of(tick: Scheduled) -> List<Scope> {
+pub fn scopes_of(tick: Scheduled) -> List<Scope> {
   [
     Scope { product: none, shift: none },
     Scope { product: tick.product, shift: none },

@@ -71,6 +71,13 @@ fn Writer.file(edit self, name: Str, header: [Str], take rows: List<List<Text>>)
   File { name, rows, is_from_excel: @style.is_from_excel }
 }
 
+fn Writer.line(edit self) -> File {
+  var rows: List<List<Text>> = stations.map(name => [name])
+  arms = @case.arms else return @file("line.csv", ["station"], rows)
+  for station, edit row in rows { row.push(@spelling("{arms[station]}")) }
+  @file("line.csv", ["station", "arms"], rows)
+}
+
 fn Writer.reorder(edit self, edit rows: List<List<Text>>) {
   match @style.order {
     :by_time | :by_station => {}
@@ -144,7 +151,7 @@ pub fn log_of(case: Case, style: Style) -> List<LogRow> {
 pub fn files_of(case: Case, style: Style) -> List<File> {
   var writer = writer_for(case, style)
   [
-    writer.file("line.csv", ["station"], stations.map(name => [name])),
+    writer.line(),
     writer.spans("shifts.csv", "shift", tick => tick.shift),
     writer.spans("breaks.csv", "break", tick => if tick.is_break { some(Name.a) } else { none }),
     writer.spans("runs.csv", "product", tick => tick.product),
@@ -158,5 +165,6 @@ pub fn options_of(case: Case, style: Style) -> Text {
   if case.calendar.zone != "Europe/Copenhagen" { options.add(" --zone {case.calendar.zone}") }
   if case.logged_until is some(tick) { options.add(" --logged-until '{writer.any_time(tick)}'") }
   if case.max_silence is some(seconds) { options.add(" --max-silence {seconds}s") }
+  if case.shows_gain { options.add(" --gain") }
   options
 }

@@ -3,6 +3,7 @@ import csv
 import ./model {
   Case, Column, LogRow, Scheduled, Scope, Section, is_beyond_doubt, leaders_at, runners_up_at,
 }
+import ./model_gain { advice_in, arms_of, saving_in }
 
 // They aren't in the alphabet's order, so that sorting by name would show.
 pub const stations: List<Text> = ["Weld", "Måling", "Load"]
@@ -30,15 +31,29 @@ fn scope_cells(scope: Scope) -> Text {
   }
 }
 
+// Returns what --gain adds to each station's row.
+fn gain_cells(case: Case, scope: Scope) -> List<Text> {
+  if not case.shows_gain { return ["", "", ""] }
+  advice = advice_in(case, scope)
+  [0, 1, 2].map(station => {
+    saving = saving_in(case, case.scheduled(), scope, station)
+    word = if advice is some(given) and given.named.has(station) { given.standing.name } else { "" }
+    next_limit = names(saving.next_limits, " + ")
+    ",{arms_of(case, station)},{saving.limiting},{saving.saved},{next_limit},{word}"
+  })
+}
+
 pub fn expected_totals(case: Case) -> Text {
   columns = Column.all[..Column.all.size - 3]
   var rows: List<Text> = [
     "scope,product,shift,station" + columns.map(column => ",{column.name}").join(""),
   ]
+  if case.shows_gain { rows[0].add(",arms,limiting,saved,next_limit,advice") }
   for section in case.sections() {
+    gains = gain_cells(case, section.scope)
     for station, name in stations {
       numbers = columns.map(column => ",{section.seconds(station, column)}")
-      rows.push("{scope_cells(section.scope)},{name}{numbers.join("")}")
+      rows.push("{scope_cells(section.scope)},{name}{numbers.join("")}{gains[station]}")
     }
   }
 
@@ -191,17 +206,21 @@ fn findings(ticks: [Scheduled], section: Section) -> List<Text> {
   lines
 }
 
+fn percent(seconds: Int, whole: Int) -> Text {
+  tenths = (seconds * 2000 / whole + 1) / 2
+  "{tenths / 10}.{tenths % 10}%"
+}
+
 fn ranking_table(section: Section) -> List<Text> {
   var lines: List<Text> = ["Station Rank Bottleneck Share Sole Shifting Runner-up"]
   for place in 1..=3 {
     for station in [0, 1, 2].filter(station => rank(section, station) == place) {
       seconds = section.seconds(station, :bottleneck)
-      tenths = (seconds * 2000 / section.seconds(station, :scheduled) + 1) / 2
       cells: List<Text> = [
         stations[station],
         if seconds == 0 { "-" } else { "{place}" },
         minutes(seconds),
-        "{tenths / 10}.{tenths % 10}%",
+        percent(seconds, section.seconds(station, :scheduled)),
         times(section, station, [:sole, :shifting, :runner_up]),
       ]
       lines.push(cells.join(" "))
@@ -223,13 +242,52 @@ fn states_table(section: Section) -> List<Text> {
   lines
 }
 
+fn gain_of(section: Section, saved: Int) -> Text {
+  percent(saved, section.seconds(0, :scheduled) - saved)
+}
+
+fn gain_table(case: Case, section: Section) -> List<Text> {
+  savings = [0, 1, 2].map(station => saving_in(case, case.scheduled(), section.scope, station))
+  var lines: List<Text> = ["Station Arms Limiting Saved Gain Next limit"]
+  for station in [0, 1, 2].sorted_by(station => (-savings[station].saved, station)) {
+    saving = savings[station]
+    cells: List<Text> = [
+      stations[station],
+      "{arms_of(case, station)}",
+      minutes(saving.limiting),
+      minutes(saving.saved),
+      gain_of(section, saving.saved),
+      if saving.next_limits.is_empty() { "-" } else { names(saving.next_limits, " + ") },
+    ]
+    lines.push(cells.join(" "))
+  }
+
+  lines
+}
+
+fn gain_advice(case: Case, section: Section) -> Text {
+  advice =
+    advice_in(case, section.scope) else return "The log doesn't show where one more arm would help."
+  named = names(advice.named, " and ")
+  gain = gain_of(section, saving_in(case, case.scheduled(), section.scope, advice.named[0]).saved)
+  match advice.standing {
+    :best => "One more arm should help most at {named}, for about {gain} more output."
+    :doubtful => "{named} leads with about {gain} more output, but too much is unlogged to be sure."
+    :tie => "{named} tie, each with about {gain} more output."
+  }
+}
+
 // This has one space between a table's cells. The example's report shows how they're lined up.
 pub fn expected_text(case: Case, log: [LogRow]) -> Text {
   ticks = case.scheduled()
   sections = case.sections()
   var lines: List<Text> = [
     "Shifting bottleneck report. Times are minutes:seconds.",
-    wording(ticks, sections[0]).advice,
+    if case.shows_gain {
+      gain_advice(case, sections[0])
+    } else {
+      wording(ticks, sections[0]).advice
+    },
   ]
   lines.append(expected_warnings(case, log).map(warning => "Warning: {warning}"))
   for section in sections {
@@ -239,6 +297,11 @@ pub fn expected_text(case: Case, log: [LogRow]) -> Text {
     lines.append(ranking_table(section))
     lines.push("")
     lines.append(states_table(section))
+    if case.shows_gain {
+      lines.push("")
+      lines.append(gain_table(case, section))
+      lines.push(gain_advice(case, section))
+    }
   }
 
   lines.join("\n")

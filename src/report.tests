@@ -1,6 +1,7 @@
 // Compares the whole program, from CSV text to its report, with the model.
-import ./factories { Factory, Silences, ticks_of, with_silences }
+import ./factories { ArmCount, Factory, Silences, ticks_of, with_gain, with_silences }
 import ./model { Case, Mark, Tick, guessed, sole_leader }
+import ./model_gain { top_savers }
 import ./model_input { Style, files_of, log_of }
 import ./model_output {
   expected_text, expected_timeline, expected_totals, expected_warnings, stations, without_padding,
@@ -21,7 +22,12 @@ fn report_on(case: Case, format: Format) -> Report {
     max_silence: case.max_silence,
   }
 
-  make(sheets_of(case), Settings { local: Zone.new_utc(), trust, format })
+  make(sheets_of(case), Settings {
+    local: Zone.new_utc(),
+    trust,
+    format,
+    shows_gain: case.shows_gain,
+  })
 }
 
 fn expect_model(case: Case) {
@@ -93,4 +99,38 @@ test "a station that's named plainly leads alone, whatever the options dropped" 
   guesses: [[[Bool; 3]; 5]; 4],
 ) {
   expect_plain_leaders_lead(with_silences(ticks_of(factory), silences), guesses)
+}
+
+test "the gains match the model, in any schedule" (ticks: List<Tick>, arms: [ArmCount; 3]?) {
+  expect_model(with_gain(Case { ticks, tick_seconds: 7 }, arms))
+}
+
+test "the gains match the model, with every state in one unbroken shift" (
+  seconds: [[Mark?; 3]; 24],
+  arms: [ArmCount; 3]?,
+) {
+  ticks = seconds.map(marks => Tick { shift: :a, is_break: false, product: :a, marks })
+  expect_model(with_gain(Case { ticks, tick_seconds: 7 }, arms))
+}
+
+test "the gains match the model, with short dropouts" (factory: Factory, arms: [ArmCount; 3]?) {
+  expect_model(with_gain(Case { ticks: ticks_of(factory) }, arms))
+}
+
+// Each guess has a state for each station in an unlogged tick, and repeats after five ticks.
+test "a station that's advised plainly saves the most alone, whatever went unlogged" (
+  factory: Factory,
+  arms: [ArmCount; 3]?,
+  guesses: [[[Mark; 3]; 5]; 4],
+) {
+  case = with_gain(Case { ticks: ticks_of(factory) }, arms)
+  sections = case.sections()
+  output = report_on(case, :csv).text
+  for index, row in output.lines()[1..] {
+    if not row.ends_with(",best") { continue }
+    for marks in guesses {
+      truth = guessed(case.scheduled(), (station, now) => marks[now % marks.size][station])
+      expect top_savers(case, truth, sections[index / 3].scope) == [index % 3]
+    }
+  }
 }

@@ -1,7 +1,11 @@
 // Estimates how much time one more arm would save at each station.
-import ./bounds { Bounds, bottlenecks_if, filled }
+import ./bounds { Bounds, bottlenecks_if, filled, is_longest_if }
+import ./gain_rule {
+  has_sections, has_slices, is_next_limit, is_next_limit_if, limiting_if, saved_from, saved_if,
+  saved_in_part_if, slack_if, slacks_if,
+}
 import ./roles { Grid }
-import ./sections { Section, parts_of }
+import ./sections { Scope, Section, parts_in, parts_of }
 import ./states { State }
 import ./verdict { Verdict, verdict_of }
 
@@ -21,11 +25,37 @@ pub fn Saving.next_limit_names(self, stations: [Text]) -> Text {
 }
 
 // The states to put in place of a station's own unlogged time, and of every other station's.
-data Guess { own: State, others: State }
+pub data Guess { own: State, others: State }
 
-const as_logged = Guess { own: :unlogged, others: :unlogged }
-const at_worst = Guess { own: :waiting, others: :working }
-const at_best = Guess { own: :working, others: :waiting }
+pub const as_logged = Guess { own: :unlogged, others: :unlogged }
+pub const at_worst = Guess { own: :waiting, others: :working }
+pub const at_best = Guess { own: :working, others: :waiting }
+
+spec fn Saving.is_of_part(self, grid: Grid, chosen: [Size], station: Int, guess: Guess) -> Bool {
+  @limiting == limiting_if(grid, chosen, station, guess)
+    and @saved == saved_in_part_if(grid, chosen, station, @arms, guess)
+    and every other in 0..grid.states.size {
+      @next_limits.has(other) == is_next_limit_if(grid, chosen, station, @arms, guess, other)
+    }
+}
+
+pub spec fn Saving.is_of(
+  self,
+  grid: Grid,
+  sections: [Section],
+  scope: Scope,
+  station: Int,
+  guess: Guess,
+) -> Bool {
+  require has_sections(grid, sections), 0 <= station < grid.states.size
+
+  parts = parts_in(sections, scope)
+  @limiting == parts.sum(part => limiting_if(grid, sections[part].slices, station, guess))
+    and @saved == saved_if(grid, sections, scope, station, @arms, guess)
+    and @next_limits == range_list(0, grid.states.size).filter(other => {
+      parts.any(part => is_next_limit_if(grid, sections[part].slices, station, @arms, guess, other))
+    })
+}
 
 fn slack_of(grid: Grid, chosen: [Size], station: Size, guess: State) -> Int {
   chosen.sum(slice => if filled(grid.states[station][slice], guess) is :waiting | :blocked {
@@ -37,11 +67,23 @@ fn slack_of(grid: Grid, chosen: [Size], station: Size, guess: State) -> Int {
 
 // `slacks` has each station's slack during this one's limiting time.
 fn saving_from(station: Size, arms: Arms, limiting: Int, slacks: [Int]) -> Saving {
+  claim result.arms == arms and result.limiting == limiting
+  claim result.saved == saved_from(station, arms, limiting, slacks)
+  claim every other in 0..slacks.size {
+    result.next_limits.has(other) == is_next_limit(station, arms, limiting, slacks, other)
+  }
+
   cut = if arms == 0 { 0 } else { limiting / (arms + 1) }
-  others = List.filled_by(slacks.size, other => other).filter(other => other != station)
   var saved = cut
-  for other in others { saved = min(saved, slacks[other]) }
-  next_limits = others.filter(other => saved < cut and slacks[other] == saved)
+  for other, slack in slacks {
+    invariant saved == saved_from(station, arms, limiting, slacks[..other])
+
+    if other != station { saved = min(saved, slack) }
+  }
+
+  stations = List.filled_by(slacks.size, other => other)
+  next_limits =
+    stations.filter(other => other != station and slacks[other] == saved and saved < cut)
   Saving { arms, limiting, saved, next_limits }
 }
 
@@ -54,16 +96,40 @@ fn saving_in_part(
   is_bottleneck: [Bool],
   guess: Guess,
 ) -> Saving {
+  proved require is_bottleneck.size == grid.seconds.size, station < grid.states.size
+  proved require every slice, found in is_bottleneck {
+    found == is_longest_if(grid, station, slice, guess.own, guess.others)
+  }
+
+  proved require has_slices(grid, chosen)
+  claim result.arms == arms and result.is_of_part(grid, chosen, station, guess)
+
   limiting = chosen.filter(slice => {
     is_bottleneck[slice] and filled(grid.states[station][slice], guess.own) is :working
   })
 
   slacks = List.filled_by(grid.states.size, other => slack_of(grid, limiting, other, guess.others))
+  prove limiting.sum(slice => grid.seconds[slice]) == limiting_if(grid, chosen, station, guess)
+  prove every other, slack in slacks { slack == slack_if(grid, chosen, station, other, guess) }
+  prove slacks == slacks_if(grid, chosen, station, guess)
   saving_from(station, arms, limiting.sum(slice => grid.seconds[slice]), slacks)
 }
 
+spec fn Saving.is_total_of(self, savings: [Saving], parts: [Int], station_count: Int) -> Bool {
+  require every part in parts { 0 <= part < savings.size }
+
+  @limiting == parts.sum(part => savings[part].limiting)
+    and @saved == parts.sum(part => savings[part].saved)
+    and @next_limits == range_list(0, station_count)
+      .filter(other => parts.any(part => savings[part].next_limits.has(other)))
+}
+
 fn total_of(savings: [Saving], parts: [Int], arms: Arms, station_count: Size) -> Saving {
+  proved require every part in parts { 0 <= part < savings.size }
+  claim result.arms == arms and result.is_total_of(savings, parts, station_count)
+
   stations = List.filled_by(station_count, station => station)
+  prove stations == range_list(0, station_count)
   Saving {
     arms,
     limiting: parts.sum(part => savings[part].limiting),
@@ -82,17 +148,57 @@ fn savings_at(
   is_bottleneck: [Bool],
   guess: Guess,
 ) -> List<Saving> {
+  proved require is_bottleneck.size == grid.seconds.size, station < grid.states.size
+  proved require every slice, found in is_bottleneck {
+    found == is_longest_if(grid, station, slice, guess.own, guess.others)
+  }
+
+  proved require has_sections(grid, sections)
+  claim result.size == sections.size
+  claim every index, saving in result {
+    saving.arms == arms and saving.is_of(grid, sections, sections[index].scope, station, guess)
+  }
+
   in_parts = sections.map(section => if section.scope is :product_in_shift(_) {
     saving_in_part(grid, section.slices, station, arms, is_bottleneck, guess)
   } else {
     Saving { arms }
   })
 
-  parts_of(sections).map(parts => total_of(in_parts, parts, arms, grid.states.size))
+  prove every part, section in sections {
+    if section.scope is :product_in_shift(_) {
+      in_parts[part].arms == arms
+        and in_parts[part].is_of_part(grid, section.slices, station, guess)
+    }
+  }
+
+  var totals = List<Saving>()
+  for index, parts in parts_of(sections) {
+    invariant totals.size == index
+    invariant every done, saving in totals {
+      saving.arms == arms and saving.is_of(grid, sections, sections[done].scope, station, guess)
+    }
+
+    total = total_of(in_parts, parts, arms, grid.states.size)
+    proof parts_add_up(total, in_parts, grid, sections, sections[index].scope, station, guess)
+    totals.push(total)
+  }
+
+  totals
 }
 
 // This is indexed as `savings[station][section]`.
 fn savings_if(grid: Grid, sections: [Section], arms: [Arms], guess: Guess) -> List<List<Saving>> {
+  proved require arms.size == grid.states.size
+  proved require has_sections(grid, sections)
+  claim result.size == arms.size
+  claim every station, row in result {
+    row.size == sections.size and every index, saving in row {
+      saving.arms == arms[station]
+        and saving.is_of(grid, sections, sections[index].scope, station, guess)
+    }
+  }
+
   bottlenecks = bottlenecks_if(grid, guess.own, guess.others)
   List.filled_by(arms.size, station => {
     savings_at(grid, sections, station, arms[station], bottlenecks[station], guess)
@@ -104,6 +210,11 @@ pub data Estimate { savings: List<Saving>, advice: Verdict }
 
 // Returns the stations' positions, with the most saved first. A tie keeps the line's order.
 pub fn Estimate.ranking(self) -> List<Int> {
+  claim is_permutation(result, range_list(0, @savings.size))
+  claim every place in 1..result.size {
+    @savings[result[place - 1]].saved >= @savings[result[place]].saved
+  }
+
   stations = List.filled_by(@savings.size, station => station)
   stations.sorted_by(station => -@savings[station].saved)
 }
@@ -111,6 +222,33 @@ pub fn Estimate.ranking(self) -> List<Int> {
 // Returns an estimate for each section.
 pub fn estimates_of(grid: Grid, sections: [Section], arms: [Arms]) -> List<Estimate> {
   require arms.size == grid.states.size
+  require every section in sections {
+    every slice in section.slices { slice < grid.seconds.size }
+  }
+
+  claim result.size == sections.size
+  claim every index, estimate in result {
+    estimate.savings.size == arms.size and every station, saving in estimate.savings {
+      saving.arms == arms[station]
+        and saving.is_of(grid, sections, sections[index].scope, station, as_logged)
+    }
+  }
+
+  claim every estimate in result {
+    estimate.advice.names_the_leaders(estimate.savings.map(saving => saving.saved))
+  }
+
+  claim every index, estimate in result {
+    scope = sections[index].scope
+    if estimate.advice is :clear(leader) | :doubtful(leader) {
+      0 <= leader < arms.size
+        and (estimate.advice is :clear(_)) == every rival in 0..arms.size {
+          rival == leader
+            or saved_if(grid, sections, scope, leader, arms[leader], at_worst)
+              > saved_if(grid, sections, scope, rival, arms[rival], at_best)
+        }
+    }
+  }
 
   logged = savings_if(grid, sections, arms, as_logged)
   worst = savings_if(grid, sections, arms, at_worst)
@@ -125,4 +263,42 @@ pub fn estimates_of(grid: Grid, sections: [Section], arms: [Arms]) -> List<Estim
     advice = verdict_of(savings.map(saving => saving.saved), bounds)
     Estimate { savings, advice }
   })
+}
+
+proof fn parts_add_up(
+  total: Saving,
+  in_parts: [Saving],
+  grid: Grid,
+  sections: [Section],
+  scope: Scope,
+  station: Size,
+  guess: Guess,
+) {
+  require has_sections(grid, sections), station < grid.states.size, in_parts.size == sections.size
+  require every part in parts_in(sections, scope) {
+    in_parts[part].arms == total.arms
+      and in_parts[part].is_of_part(grid, sections[part].slices, station, guess)
+  }
+
+  require total.is_total_of(in_parts, parts_in(sections, scope), grid.states.size)
+  claim total.is_of(grid, sections, scope, station, guess)
+
+  spec parts = parts_in(sections, scope)
+  sum_same(
+    parts,
+    part => in_parts[part].limiting,
+    part => limiting_if(grid, sections[part].slices, station, guess),
+  )
+  sum_same(
+    parts,
+    part => in_parts[part].saved,
+    part => saved_in_part_if(grid, sections[part].slices, station, total.arms, guess),
+  )
+  filter_same(
+    range_list(0, grid.states.size),
+    other => parts.any(part => in_parts[part].next_limits.has(other)),
+    other => parts.any(
+      part => is_next_limit_if(grid, sections[part].slices, station, total.arms, guess, other)
+    ),
+  )
 }

@@ -126,8 +126,31 @@ pub fn sections_of(analysis: Analysis) -> List<Section> {
 
 // The positions of the sections for one product and one shift that a scope is made up of.
 pub spec fn parts_in(sections: [Section], scope: Scope) -> [Int] {
-  range_list(0, sections.size)
+  parts_among(sections, scope, sections.size)
+}
+
+spec fn parts_among(sections: [Section], scope: Scope, count: Int) -> [Int] {
+  require count <= sections.size
+
+  range_list(0, count)
     .filter(part => sections[part].scope is :product_in_shift(slot) and scope.includes(slot))
+}
+
+spec fn listed_under(parts: Map<Scope, List<Int>>, scope: Scope) -> [Int] {
+  parts.get(scope) else []
+}
+
+fn add_part(edit parts: Map<Scope, List<Int>>, slot: Slot, part: Int) {
+  claim every scope: Scope {
+    listed_under(parts, scope)
+      == if scope.includes(slot) {
+        listed_under(old parts, scope) + [part]
+      } else {
+        listed_under(old parts, scope)
+      }
+  }
+
+  for grouping in Grouping.all { parts.get_or_insert(grouping.scope_of(slot), []).push(part) }
 }
 
 // Returns each section's parts. A section for one product and one shift is its own only part. There
@@ -138,8 +161,11 @@ pub fn parts_of(sections: [Section]) -> List<List<Int>> {
 
   var parts = Map<Scope, List<Int>>()
   for part, section in sections {
-    :product_in_shift(slot) = section.scope else continue
-    for grouping in Grouping.all { parts.get_or_insert(grouping.scope_of(slot), []).push(part) }
+    invariant every scope: Scope {
+      listed_under(parts, scope) == parts_among(sections, scope, part)
+    }
+
+    if section.scope is :product_in_shift(slot) { add_part(edit parts, slot, part) }
   }
 
   sections.map(section => parts.get(section.scope) else panic("a section has scheduled time"))

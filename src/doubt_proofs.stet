@@ -8,7 +8,7 @@ import ./stretches { weight_before, weight_from }
 import ./verdict { verdicts_of }
 
 // How many scheduled seconds come before a slice.
-spec fn start_of(log: Grid, slice: Int) -> Int {
+pub spec fn start_of(log: Grid, slice: Int) -> Int {
   require 0 <= slice <= log.seconds.size
   claim 0 <= result <= log.seconds.sum()
 
@@ -17,7 +17,7 @@ spec fn start_of(log: Grid, slice: Int) -> Int {
 
 // `truth` has a slice for each scheduled second, so a station can change state inside a dropout. It
 // agrees with whatever was logged, and may have any state elsewhere.
-spec fn could_be(truth: Grid, log: Grid) -> Bool {
+pub spec fn could_be(truth: Grid, log: Grid) -> Bool {
   truth.states.size == log.states.size
     and truth.seconds.size == log.seconds.sum()
     and (every length in truth.seconds { length == 1 })
@@ -107,13 +107,13 @@ proof fn slice_is_bounded(truth: Grid, log: Grid, station: Int, slice: Int) {
   }
 }
 
-spec fn is_in_slice(log: Grid, slice: Int, now: Int) -> Bool {
+pub spec fn is_in_slice(log: Grid, slice: Int, now: Int) -> Bool {
   0 <= slice < log.seconds.size and start_of(log, slice) <= now < start_of(log, slice + 1)
 }
 
 // The heart of the proof: a real stretch is no shorter than if every dropout had been waiting, and
 // no longer than if every dropout had been working.
-proof fn role_is_bounded(truth: Grid, log: Grid, station: Int, slice: Int, now: Int) {
+pub proof fn role_is_bounded(truth: Grid, log: Grid, station: Int, slice: Int, now: Int) {
   require could_be(truth, log), 0 <= station < log.states.size, is_in_slice(log, slice, now)
   claim if is_longest_if(log, station, slice, :waiting, :working) { truth.is_longest(station, now) }
   claim if truth.is_longest(station, now) { is_longest_if(log, station, slice, :working, :waiting) }
@@ -178,7 +178,7 @@ proof fn rest_is_bounded(truth: Grid, log: Grid, station: Int, slice: Int, now: 
   }
 }
 
-spec fn is_fully_logged(log: Grid) -> Bool {
+pub spec fn is_fully_logged(log: Grid) -> Bool {
   every row in log.states {
     every state in row { state is not :unlogged }
   }

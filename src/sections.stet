@@ -18,14 +18,14 @@ pub spec fn Scope.includes(self, slot: Slot) -> Bool {
   }
 }
 
-spec fn slot_at(analysis: Analysis, slice: Int) -> Slot {
+pub spec fn slot_at(analysis: Analysis, slice: Int) -> Slot {
   require 0 <= slice < analysis.slices.spans.size
 
   analysis.periods.spans[analysis.slices.spans[slice].value].value
 }
 
 // Those of the first `count` slices that belong in a section.
-spec fn slices_in(analysis: Analysis, scope: Scope, count: Int) -> [Int] {
+pub spec fn slices_in(analysis: Analysis, scope: Scope, count: Int) -> [Int] {
   require count <= analysis.slices.spans.size
   claim every later in 0..result.size {
     every earlier in 0..later { result[earlier] < result[later] }
@@ -45,7 +45,7 @@ pub spec fn has_section(sections: [Section], scope: Scope) -> Bool {
   any section in sections { section.scope == scope }
 }
 
-spec fn has_no_scope_twice(sections: [Section]) -> Bool {
+pub spec fn has_no_scope_twice(sections: [Section]) -> Bool {
   every later in 0..sections.size {
     every earlier in 0..later { sections[earlier].scope != sections[later].scope }
   }

@@ -1,7 +1,8 @@
 #!/usr/bin/env python3
-"""Simulates a line in which each product has one slow station, and checks that $PROGRAM finds it.
-Then the slow stations' loggers drop out, and each verdict has to stay the same or be doubted.
-Last, the log loses its seconds, which has to be warned of.
+"""Simulates a line in which each product has one slow station, and checks that $PROGRAM finds it,
+and that --gain advises it. Then the slow stations' loggers drop out, and each verdict and each piece
+of advice has to stay the same or be doubted. Last, the log loses its seconds, which has to be warned
+of.
 
 The line has eight arms with no buffers between them, and runs two shifts a day. An argument sets
 the number of days.
@@ -76,6 +77,13 @@ def main_bottlenecks():
     return [line for line in run.stdout.splitlines() if line.startswith("Main bottleneck: ")]
 
 
+def csv_rows(*options):
+    command = [os.environ["PROGRAM"], ".", "--format", "csv", *options]
+    run = subprocess.run(command, capture_output=True)
+    assert run.returncode == 0 and not run.stderr, run.stderr
+    return list(csv.DictReader(run.stdout.decode("utf-8-sig").splitlines()))
+
+
 random.seed(1)
 shifts = [
     (datetime(2027, 3, 15, hour) + timedelta(days=day), shift, random.choice(list(SLOW_STATION)))
@@ -92,10 +100,7 @@ write("breaks.csv", [("break", "start", "end")]
          for start, _, _ in shifts])
 write("states.csv", state_rows(shifts))
 
-run = subprocess.run([os.environ["PROGRAM"], ".", "--format", "csv"], capture_output=True)
-assert run.returncode == 0 and not run.stderr, run.stderr
-rows = list(csv.DictReader(run.stdout.decode("utf-8-sig").splitlines()))
-
+rows = csv_rows()
 for row in rows:
     assert sum(int(row[state]) for state in STATES) == int(row["scheduled"]), row
     assert int(row["bottleneck"]) <= int(row["working"]) and row["unlogged"] == "0", row
@@ -108,6 +113,13 @@ for product, slow in SLOW_STATION.items():
     section = [row for row in rows if row["scope"] == "product" and row["product"] == product]
     assert max(section, key=lambda row: int(row["bottleneck"]))["station"] == slow, section
 
+gains = csv_rows("--gain")
+for plain, row in zip(rows, gains, strict=True):
+    assert plain.items() <= row.items() and row["advice"] != "doubtful", row
+    assert 2 * int(row["saved"]) <= int(row["limiting"]) == int(row["bottleneck"]), row
+    if row["product"]:
+        assert (row["advice"] == "best") == (row["station"] == SLOW_STATION[row["product"]]), row
+
 fully_logged = main_bottlenecks()
 assert fully_logged and not any("unlogged" in line for line in fully_logged), fully_logged
 
@@ -116,6 +128,8 @@ with open("full.csv", newline="") as file:
     write("states.csv", with_dropouts(csv.reader(file)))
 for truth, printed in zip(fully_logged, main_bottlenecks(), strict=True):
     assert printed == truth or printed.endswith("could hide another."), (truth, printed)
+for truth, printed in zip(gains, csv_rows("--gain"), strict=True):
+    assert printed["advice"] != "best" or truth["advice"] == "best", (truth, printed)
 
 with open("full.csv", newline="") as file:
     write("states.csv", without_seconds(csv.reader(file)))

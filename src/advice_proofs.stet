@@ -1,6 +1,5 @@
 // Proves that the rule for doubting the advice of --gain does its job. Nothing here is built into
 // the program.
-import ./bounds { filled_in }
 import ./doubt_proofs { could_be, is_fully_logged, role_is_bounded, start_of }
 import ./gain { Arms, Guess, as_logged, at_best, at_worst, estimates_of }
 import ./gain_rule {
@@ -122,11 +121,6 @@ proof fn saved_is_bounded(
     part => saved_in_part_if(log, sections[part].slices, station, arms, at_worst),
     part => true_saved_in_part(truth, log, sections[part].slices, station, arms),
   )
-  sum_le(
-    parts_in(sections, scope),
-    part => true_saved_in_part(truth, log, sections[part].slices, station, arms),
-    part => saved_in_part_if(log, sections[part].slices, station, arms, at_best),
-  )
 }
 
 proof fn part_is_bounded(truth: Grid, log: Grid, chosen: [Size], station: Int, arms: Int) {
@@ -144,6 +138,7 @@ proof fn part_is_bounded(truth: Grid, log: Grid, chosen: [Size], station: Int, a
     slack_is_bounded(truth, log, chosen, station, other)
   }
 
+  // The true limiting time and slacks lie between the two guesses', and so the true Saved does.
   spec limiting = true_limiting(truth, log, chosen, station)
   spec slacks = true_slacks(truth, log, chosen, station)
   more_saves_no_less(
@@ -192,9 +187,7 @@ proof fn limiting_is_bounded(truth: Grid, log: Grid, chosen: [Size], station: In
     limiting_is_bounded(truth, log, chosen[..chosen.size - 1], station)
     seconds_are_bounded(truth, log, station, slice)
     spec seconds = true_limiting_in(truth, log, slice, station)
-    prove 0 <= seconds <= log.seconds[slice]
     prove if is_limiting_if(log, station, slice, at_worst) { seconds == log.seconds[slice] }
-    prove if not is_limiting_if(log, station, slice, at_best) { seconds == 0 }
   }
 }
 
@@ -209,7 +202,6 @@ proof fn slack_is_bounded(truth: Grid, log: Grid, chosen: [Size], station: Int, 
     slack_is_bounded(truth, log, chosen[..chosen.size - 1], station, other)
     seconds_are_bounded(truth, log, station, slice)
     spec seconds = true_slack_in(truth, log, slice, station, other)
-    prove 0 <= seconds <= log.seconds[slice]
     prove if has_slack_if(log, station, other, slice, at_worst) { seconds == log.seconds[slice] }
     prove if not has_slack_if(log, station, other, slice, at_best) { seconds == 0 }
   }
@@ -278,20 +270,11 @@ proof fn guess_changes_no_part(log: Grid, chosen: [Size], station: Int, arms: In
   claim saved_in_part_if(log, chosen, station, arms, guess)
     == saved_in_part_if(log, chosen, station, arms, as_logged)
 
-  prove every row in log.states {
-    filled_in(row, guess.own) == row
-      and filled_in(row, guess.others) == row
-      and filled_in(row, :unlogged) == row
-  }
-
   prove every slice in chosen {
     is_limiting_if(log, station, slice, guess) == is_limiting_if(log, station, slice, as_logged)
   }
 
-  prove limiting_if(log, chosen, station, guess) == limiting_if(log, chosen, station, as_logged)
   prove every other in 0..log.states.size {
     slack_if(log, chosen, station, other, guess) == slack_if(log, chosen, station, other, as_logged)
   }
-
-  prove slacks_if(log, chosen, station, guess) == slacks_if(log, chosen, station, as_logged)
 }

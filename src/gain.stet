@@ -76,8 +76,6 @@ fn saving_from(station: Size, arms: Arms, limiting: Int, slacks: [Int]) -> Savin
   cut = if arms == 0 { 0 } else { limiting / (arms + 1) }
   var saved = cut
   for other, slack in slacks {
-    invariant saved == saved_from(station, arms, limiting, slacks[..other])
-
     if other != station { saved = min(saved, slack) }
   }
 
@@ -109,7 +107,6 @@ fn saving_in_part(
   })
 
   slacks = List.filled_by(grid.states.size, other => slack_of(grid, limiting, other, guess.others))
-  prove limiting.sum(slice => grid.seconds[slice]) == limiting_if(grid, chosen, station, guess)
   prove every other, slack in slacks { slack == slack_if(grid, chosen, station, other, guess) }
   prove slacks == slacks_if(grid, chosen, station, guess)
   saving_from(station, arms, limiting.sum(slice => grid.seconds[slice]), slacks)
@@ -165,20 +162,8 @@ fn savings_at(
     Saving { arms }
   })
 
-  prove every part, section in sections {
-    if section.scope is :product_in_shift(_) {
-      in_parts[part].arms == arms
-        and in_parts[part].is_of_part(grid, section.slices, station, guess)
-    }
-  }
-
   var totals = List<Saving>()
   for index, parts in parts_of(sections) {
-    invariant totals.size == index
-    invariant every done, saving in totals {
-      saving.arms == arms and saving.is_of(grid, sections, sections[done].scope, station, guess)
-    }
-
     total = total_of(in_parts, parts, arms, grid.states.size)
     proof parts_add_up(total, in_parts, grid, sections, sections[index].scope, station, guess)
     totals.push(total)

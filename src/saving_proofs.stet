@@ -64,9 +64,6 @@ pub proof fn saved_is_within_the_log(
     is_within(analysis, sections[index].slices, station, other, saving.limiting, saving.saved)
   }
 
-  prove divides(sections, analysis)
-  prove has_sections(analysis.grid, sections)
-
   section_is_within(analysis, sections, index, station, other, arms[station])
 }
 

@@ -1,7 +1,7 @@
 # Notes
 
 ## Open questions for the owner
-None.
+- Should Next limit mark a station whose slack is short only because it was unlogged? By the rule for `--gain` it's named like any other, so a station with a dead logger can show as a next limit. That isn't taken to break rule 3, since none of that time is counted as its bottleneck, Limiting or Lost time.
 
 ## Rules that must always hold
 1. Each station's states add up to the scheduled time, in whole seconds.

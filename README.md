@@ -8,13 +8,14 @@ stretch.
     tmp/main example                            # the report, as in example/report.txt
     tmp/main example --format csv --semicolons  # its tables in seconds, for Danish Excel
     tmp/main example --format timeline          # who was the bottleneck when
+    tmp/main example --gain                     # the report, with what one more arm would gain
 
 ## Input
 Put five CSV files in a folder, as in example/.
 
 | File | Columns | A row for each |
 |-|-|-|
-| line.csv | station | station, from the first on the line to the last |
+| line.csv | station, and for `--gain` optionally arms | station, from the first on the line to the last |
 | shifts.csv | shift, start, end | shift worked. Those with the same name are added together |
 | breaks.csv | break, start, end | planned break |
 | runs.csv | product, start, end | product run |
@@ -77,11 +78,55 @@ section works out two more bottleneck times for each station:
 
 The leader is named plainly when its least is more than every other station's most. Otherwise, even
 if they're equal, the section says that the unlogged time could hide another. The advice at the top
-follows the first section.
+follows the first section's leader, or with `--gain`, that section's own advice.
 
 Every scheduled second that's unlogged counts, including those before a first row, after a last row,
 or dropped by `--max-silence`. Stretches are measured over the whole schedule, so a dropout in one
 shift can cast doubt on a section that has no unlogged time.
+
+## What one more arm would gain
+`--gain` ends each section with a third table, and advises the station with the most Saved. The first
+section's advice also heads the report. For example/, that's:
+
+    Station  Arms  Limiting  Saved   Gain  Next limit
+    Weld        1     70:00  32:00  41.0%        Load
+    Pack        1     28:00  14:00  14.6%           -
+    Load        1      2:00   1:00   0.9%           -
+    One more arm should help most at Weld, for about 41.0% more output.
+
+A second arm would cut 35:00 from Weld's 70:00, but Load's slack only leaves room for 32:00. The
+110:00 that were scheduled would then take 78:00, and 32 / 78 is 41.0% more output.
+
+**It's a rough guide, and can be well off either way.** It knows nothing of buffers, and takes a
+station's arms to share its work evenly.
+
+In each section for one product (or none) and one shift:
+
+| Term | Is |
+|-|-|
+| Arms | how many the station has now |
+| Limiting | the time when it was both working and the bottleneck, ties included |
+| Cut | Limiting / (Arms + 1), rounded down to whole seconds, or 0 if Arms is 0 |
+| Slack | how much of that Limiting time another station spent waiting or blocked |
+| Saved | the smallest of its Cut and every other station's slack |
+| Next limit | the other stations whose slack equals Saved, if Saved is less than Cut |
+
+A wider section adds up Limiting and Saved from those sections, and names all their next limits. In
+any section, Gain is Saved / (its scheduled time − Saved).
+
+Unlogged time isn't slack, so look at a next limit's Unlogged time before you take it to be slow.
+
+Give the arms in a column `arms` in line.csv, as a whole number from 0 to 99 in every row. 0 means
+that the station can't take one, like an oven. Without the column each has 1, and without `--gain` the
+column is ignored.
+
+A sole leader is doubted as above, by its least and the others' most Saved. A tie is never doubted,
+and nobody is advised if every Saved is 0. The advice can differ from "Main bottleneck", which still
+goes by bottleneck time.
+
+In CSV, each row also gets `arms`, `limiting`, `saved`, `next_limit` and `advice`. The last is `best`,
+`doubtful` or `tie` for a station that the section's advice names. `--gain` works with every other
+option but `--format timeline`.
 
 ## What's proved and what's tested
 These are proved, for any schedule, rows and options once they've been read:
@@ -105,23 +150,32 @@ These are proved, for any schedule, rows and options once they've been read:
   station has any.
 - A section's leader is judged beyond doubt exactly when its least is more than every other
   station's most. It would then still lead alone, whatever each station did in each unlogged second.
-- Where no scheduled second is unlogged, no leader is doubted.
+- Where no scheduled second is unlogged, no leader is doubted, by bottleneck time or by Saved.
+- With `--gain`, every section's Limiting, Saved and next limits follow the rule above.
+- A station's Saved is never more than half the time that it spent working as the bottleneck in that
+  section, nor more than any other station was logged as waiting or blocked meanwhile.
+- The third table has every station, in order of Saved. The advice names exactly those with the most,
+  and nobody only when every Saved is 0.
+- A station is advised alone and beyond doubt exactly when it leads, and its least Saved is more than
+  every other station's most. It would then still save the most, alone, whatever each station did in
+  each unlogged second.
 
 The proofs begin after the text is parsed, and end at the totals and verdicts, before they're worded.
 These are only tested:
-- reading files, times and options, and refusing a mistake with its file and line
+- reading files, times, arms and options, and refusing a mistake with its file and line
 - handing each proved step's result to the next
 - telling Sole from Shifting, Runner-up, Lost, Held up, Rank, Share and the times above the tables
+- Gain, the order of ties in the third table, and that `arms` changes nothing without `--gain`
 - giving the warning when lost seconds are suspected, whatever the format and the options
 - the other warnings, the timeline, and handing the right totals and verdict to each part that's
   printed
 
 The text report, the CSV, the timeline and the warnings are compared in full with a slow model, on
-generated factories of three stations. Those include both options for silences, rows out of order,
-fractions of a second, each form of time, and zones whose clocks change during a shift. The built
-program also has to find the slow arm in a simulated line of eight, and to warn when that line's log
-loses its seconds. Indexes and sums that aren't proved safe are checked as the program runs, and stop
-it if they fail.
+generated factories of three stations. Those include `--gain`, both options for silences, rows out of
+order, fractions of a second, each form of time, and zones whose clocks change during a shift. The
+built program also has to find and advise the slow arm in a simulated line of eight, and to warn when
+that line's log loses its seconds. Nothing checks Gain against what a real arm adds. Indexes and sums
+that aren't proved safe are checked as the program runs, and stop it if they fail.
 
 The whole log is held in memory. A simulated year of eight arms, 11 million rows, took 0.9 GB, and
-9 seconds for the report or 7 for CSV.
+9 seconds for the report or 7 for CSV. `--gain` adds about 2 seconds.

@@ -1,25 +1,29 @@
 # Notes
 
 ## Open questions for the owner
-- Should Next limit mark a station whose slack is short only because it was unlogged? By the rule for `--gain` it's named like any other, so a station with a dead logger can show as a next limit. That isn't taken to break rule 3, since none of that time is counted as its bottleneck, Limiting or Lost time.
+None.
 
 ## Rules that must always hold
 1. Each station's states add up to the scheduled time, in whole seconds.
 2. A station that's waiting for parts, or for room downstream, is never the bottleneck at that moment.
 3. Planned breaks and unlogged time are never blamed on a station.
-4. At each moment, the bottleneck is the station with the longest unbroken active stretch.
+4. At each moment, the bottleneck is the active station with the longest stretch. Any pause ends a stretch, or with `--max-pause`, only a longer one.
 5. Every scheduled second counts once, under the shift and the product that it belongs to.
 6. Input that can't be understood is refused, with its file and line, and is never guessed at.
-7. A station that's named as the main bottleneck with no word of doubt would still lead alone, whatever the stations did in their unlogged seconds.
+7. A station that's named as the main bottleneck with no word of doubt would still lead alone under the same `--max-pause`, whatever the stations did in their unlogged seconds.
 8. Where no scheduled second is unlogged, no leader is doubted, by bottleneck time or by Saved.
 9. The warning of lost seconds is given exactly when every time in states.csv is a whole minute, and some station has two different states in one minute, whatever the format and the options. It's given once, ahead of any other, and changes nothing else.
 10. A station's Saved is never more than half the time it spent working as the bottleneck, nor more than any other station was logged as waiting or blocked meanwhile.
-11. A station that `--gain` advises alone, with no word of doubt, would still save the most, alone, whatever happened in the unlogged seconds.
+11. A station that `--gain` advises alone, with no word of doubt, would still save the most, alone, under the same `--max-pause`, whatever happened in the unlogged seconds.
 12. Without `--gain`, the column `arms` changes no output and no exit code, whatever it holds.
+13. `--max-pause` never changes a station's time in any state, or its Lost time.
 
 ## Other rules
-- A stretch is judged by its whole length in scheduled seconds, and not by how long it has run so far. A change of shift or product doesn't end it, but one unlogged second does.
+- A stretch is judged by all its active, scheduled seconds, and not by how long it has run so far. A change of shift or product doesn't end it, but without `--max-pause`, one unlogged second does.
 - A break, or the night between two shifts, stops the clock. A stretch goes on if the station is active in the scheduled seconds on both sides.
+- A pause is all the scheduled seconds between one of a station's active seconds and its next, in any mix of waiting, blocked and unlogged. Breaks and nights stop its clock too, and a change of shift or product doesn't start a new one.
+- A stretch goes on past every pause of at most `--max-pause`, which is at least `1s` and isn't rounded up. Pauses are found after `--max-silence` and `--logged-until` are applied, and for a least or a most, after the unlogged seconds are filled.
+- A pause adds nothing to a stretch or to an overlap. While a station pauses, the longest stretch among the active stations is the bottleneck, and that counts as its turn.
 - While a station is unlogged, the others are still compared, and each section says for how long.
 - Only a sole leader can be doubted. A tie in the logged times is reported as a tie, even if the unlogged time could break it.
 - Stations whose stretches tie are all the bottleneck, as Shifting, so shares can add up to over 100%. Stations with equal totals share a rank.
@@ -38,4 +42,4 @@
 - A control character in a name is kept in CSV output, though the text report replaces it.
 - A number of arms is written in digits alone, so `02` is 2, and `+2` and `2.0` are refused. With `--gain`, a second column called `arms` is refused too.
 - A station with 0 arms can still be another's next limit. On a line of one station, Saved is the whole Cut.
-- A station that's unlogged has no slack then, so a dropout can lower another's Saved, and make it that one's next limit.
+- A station that's unlogged has no slack then, so a dropout can lower another's Saved, and make it that one's next limit. It gets no mark for that.

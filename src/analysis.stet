@@ -24,8 +24,9 @@ pub type Analysis {
   }
 
 // The histories are in the line's order, from its first station to its last.
-pub fn analyze(schedule: Schedule, histories: [History]) -> Analysis {
+pub fn analyze(schedule: Schedule, histories: [History], max_pause: Size) -> Analysis {
   claim result.roles.size == histories.size
+  claim result.grid.max_pause == max_pause
 
   // The slices cover the scheduled seconds and no others, each under its own shift and product.
   claim every second: Int {
@@ -64,6 +65,7 @@ pub fn analyze(schedule: Schedule, histories: [History]) -> Analysis {
   grid = Grid(
     pieces.spans.map(slice => slice.seconds()),
     histories.map(history => states_in(pieces.spans, history)),
+    max_pause,
   )
   assigned = grid.roles()
   Analysis { periods, slices: pieces, grid, roles: assigned }

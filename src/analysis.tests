@@ -1,8 +1,8 @@
 import ./fixtures { analysis_of }
 
 // Returns the first station's role in each slice.
-fn first_roles(shifts: Str, breaks: Str, stations: [Str]) -> List<Role> {
-  analysis_of(shifts, breaks, "", stations).roles[0]
+fn first_roles(shifts: Str, breaks: Str, stations: [Str], max_pause: Size = 0) -> List<Role> {
+  analysis_of(shifts, breaks, "", stations, max_pause).roles[0]
 }
 
 test "a stretch goes on after a break, whatever was logged in it" {
@@ -24,4 +24,18 @@ test "a change of shift or product doesn't end a stretch" {
 
 test "unlogged time ends a stretch" {
   expect first_roles("ddddd", "", ["## ##", "###.."]) == [:bystander, :bystander, :sole]
+}
+
+test "a break or a night stops a pause's clock, whatever was logged in it" {
+  (shifts, breaks) = each(("ddddddddd", "   bbb"), ("ddd   eee", ""))
+  stations = [each("##.....##", "##.###.##"), "###>>>>>>"]
+  expect first_roles(shifts, breaks, stations, max_pause: 2)[0] == :shifting
+  expect first_roles(shifts, breaks, stations, max_pause: 1)[0] == :bystander
+}
+
+test "a change of shift or product doesn't start a new pause" {
+  (shifts, runs) = each(("dddeee", ""), ("dddddd", "pppqqq"))
+  stations = ["##..##", "###>>>"]
+  expect analysis_of(shifts, "", runs, stations, max_pause: 2).roles[0][0] == :shifting
+  expect analysis_of(shifts, "", runs, stations, max_pause: 1).roles[0][0] == :bystander
 }

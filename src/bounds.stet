@@ -3,7 +3,6 @@
 import ./roles { Grid }
 import ./sections { Section }
 import ./states { State }
-import ./stretches { stretch_total, stretch_totals }
 
 pub data Bounds { least: Int, most: Int }
 
@@ -16,7 +15,7 @@ pub fn filled_in(row: [State], guess: State) -> List<State> {
 }
 
 pub spec fn stretch_if(grid: Grid, station: Int, slice: Int, guess: State) -> Int {
-  stretch_total(grid.seconds, filled_in(grid.states[station], guess), slice)
+  grid.stretch_in(filled_in(grid.states[station], guess), slice)
 }
 
 // The station would be the bottleneck, if its unlogged time had been in the state `own` and every
@@ -80,7 +79,7 @@ fn top_stretches(grid: Grid, guess: State) -> List<TopTwo> {
   for station, row in grid.states {
     invariant every slice, top in tops { top.is_top_of(grid, station, slice, guess) }
 
-    lengths = stretch_totals(grid.seconds, filled_in(row, guess))
+    lengths = grid.stretches_in(filled_in(row, guess))
     for slice, length in lengths {
       invariant every done in 0..slice { tops[done].is_top_of(grid, station + 1, done, guess) }
 
@@ -103,7 +102,7 @@ pub fn bottlenecks_if(grid: Grid, own: State, others: State) -> List<List<Bool>>
   tops = top_stretches(grid, others)
   List.filled_by(grid.states.size, station => {
     row = filled_in(grid.states[station], own)
-    lengths = stretch_totals(grid.seconds, row)
+    lengths = grid.stretches_in(row)
     List.filled_by(row.size, slice => {
       row[slice].is_active and lengths[slice] >= tops[slice].longest_except(station)
     })

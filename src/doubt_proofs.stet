@@ -4,7 +4,7 @@ import ./bounds { filled_in, is_longest_if, least, most, stretch_if, time_if }
 import ./roles { Grid }
 import ./sections { Section, sections_of }
 import ./states { State }
-import ./stretches { weight_before, weight_from }
+import ./stretches { pause_before, pause_from, weight_before, weight_from }
 import ./verdict { verdicts_of }
 
 // How many scheduled seconds come before a slice.
@@ -16,9 +16,10 @@ pub spec fn start_of(log: Grid, slice: Int) -> Int {
 }
 
 // `truth` has a slice for each scheduled second, so a station can change state inside a dropout. It
-// agrees with whatever was logged, and may have any state elsewhere.
+// agrees with whatever was logged, and may have any state elsewhere. Both allow the same pauses.
 pub spec fn could_be(truth: Grid, log: Grid) -> Bool {
   truth.states.size == log.states.size
+    and truth.max_pause == log.max_pause
     and truth.seconds.size == log.seconds.sum()
     and (every length in truth.seconds { length == 1 })
     and every station, row in log.states {
@@ -128,29 +129,45 @@ pub proof fn role_is_bounded(truth: Grid, log: Grid, station: Int, slice: Int, n
   }
 }
 
-// The part of a filled-in stretch that comes before this second.
+// The part of a filled-in pause that has gone by at the end of this second.
+spec fn past_pause_if(log: Grid, station: Int, slice: Int, now: Int, guess: State) -> Int {
+  row = filled_in(log.states[station], guess)
+  if row[slice].is_active { return 0 }
+  pause_before(row, log.seconds, slice) + now + 1 - start_of(log, slice)
+}
+
+// The part of a filled-in stretch that has gone by then.
 spec fn past_if(log: Grid, station: Int, slice: Int, now: Int, guess: State) -> Int {
-  weight_before(log.seconds, filled_in(log.states[station], guess), slice)
-    + now
-    - start_of(log, slice)
+  if past_pause_if(log, station, slice, now, guess) > log.max_pause { return 0 }
+  row = filled_in(log.states[station], guess)
+  own = if row[slice].is_active { now + 1 - start_of(log, slice) } else { 0 }
+  weight_before(log.seconds, row, log.seconds, log.max_pause, slice) + own
 }
 
-// The part that goes on from this second.
+// The part of a filled-in pause that's left at the start of this second.
+spec fn rest_pause_if(log: Grid, station: Int, slice: Int, now: Int, guess: State) -> Int {
+  row = filled_in(log.states[station], guess)
+  if row[slice].is_active { return 0 }
+  start_of(log, slice + 1) - now + pause_from(row, log.seconds, slice + 1)
+}
+
+// The part of a filled-in stretch that's left then.
 spec fn rest_if(log: Grid, station: Int, slice: Int, now: Int, guess: State) -> Int {
-  weight_from(log.seconds, filled_in(log.states[station], guess), slice + 1)
-    + start_of(log, slice + 1)
-    - now
+  if rest_pause_if(log, station, slice, now, guess) > log.max_pause { return 0 }
+  row = filled_in(log.states[station], guess)
+  own = if row[slice].is_active { start_of(log, slice + 1) - now } else { 0 }
+  own + weight_from(log.seconds, row, log.seconds, log.max_pause, slice + 1)
 }
 
+// More active seconds can only shorten a pause, and so can only lengthen a stretch.
 proof fn past_is_bounded(truth: Grid, log: Grid, station: Int, slice: Int, now: Int) {
   require could_be(truth, log), 0 <= station < log.states.size, is_in_slice(log, slice, now)
   decreases now
-  claim if log.states[station][slice].is_active {
-    past_if(log, station, slice, now, :waiting)
-      <= weight_before(truth.seconds, truth.states[station], now)
-  }
-
-  claim weight_before(truth.seconds, truth.states[station], now)
+  claim past_pause_if(log, station, slice, now, :working)
+    <= pause_before(truth.states[station], truth.seconds, now + 1)
+    <= past_pause_if(log, station, slice, now, :waiting)
+  claim past_if(log, station, slice, now, :waiting)
+    <= weight_before(truth.seconds, truth.states[station], truth.seconds, truth.max_pause, now + 1)
     <= past_if(log, station, slice, now, :working)
 
   if now > start_of(log, slice) {
@@ -163,12 +180,11 @@ proof fn past_is_bounded(truth: Grid, log: Grid, station: Int, slice: Int, now: 
 proof fn rest_is_bounded(truth: Grid, log: Grid, station: Int, slice: Int, now: Int) {
   require could_be(truth, log), 0 <= station < log.states.size, is_in_slice(log, slice, now)
   decreases truth.seconds.size - now
-  claim if log.states[station][slice].is_active {
-    rest_if(log, station, slice, now, :waiting)
-      <= weight_from(truth.seconds, truth.states[station], now)
-  }
-
-  claim weight_from(truth.seconds, truth.states[station], now)
+  claim rest_pause_if(log, station, slice, now, :working)
+    <= pause_from(truth.states[station], truth.seconds, now)
+    <= rest_pause_if(log, station, slice, now, :waiting)
+  claim rest_if(log, station, slice, now, :waiting)
+    <= weight_from(truth.seconds, truth.states[station], truth.seconds, truth.max_pause, now)
     <= rest_if(log, station, slice, now, :working)
 
   if now + 1 < start_of(log, slice + 1) {

@@ -43,9 +43,15 @@ pub fn history(picture: Str) -> History {
   timeline_of<State>(picture.char_list().map(mark => drawn_state(mark)))
 }
 
-pub fn analysis_of(shifts: Str, breaks: Str, runs: Str, stations: [Str]) -> Analysis {
+pub fn analysis_of(
+  shifts: Str,
+  breaks: Str,
+  runs: Str,
+  stations: [Str],
+  max_pause: Size = 0,
+) -> Analysis {
   schedule = Schedule { shifts: named(shifts), breaks: named(breaks), runs: named(runs) }
-  analyze(schedule, stations.map(picture => history(picture)))
+  analyze(schedule, stations.map(picture => history(picture)), max_pause)
 }
 
 pub fn denmark() -> zone.Zone { tzdata.load("Europe/Copenhagen") else panic("it's built in") }

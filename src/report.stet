@@ -75,7 +75,7 @@ fn analyze_logs(schedule: Schedule, edit logs: List<List<Change>>, trust: Trust)
 
   var histories = List<History>()
   for edit changes in logs { histories.push(trust.history(edit changes)) }
-  analyze(schedule, histories)
+  analyze(schedule, histories, max_pause: 0)
 }
 
 pub fn make(sheets: Sheets, settings: Settings) -> Report {

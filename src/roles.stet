@@ -12,19 +12,36 @@ pub table Role | is_bottleneck: Bool {
 }
 
 // The length of each slice, and each station's state in it, as `states[station][slice]`.
-pub type Grid { pub readonly seconds: List<Int>, pub readonly states: List<List<State>> }
+pub type Grid {
+  pub readonly seconds: List<Int>,
+  pub readonly states: List<List<State>>,
+  pub readonly max_pause: Size,  // A stretch goes on past a pause of at most this many seconds.
+}
   claim every length in @seconds { length > 0 }
   claim every row in @states { row.size == @seconds.size }
 
-pub fn Grid.new(take seconds: List<Int>, take states: List<List<State>>) -> Grid {
+pub fn Grid.new(take seconds: List<Int>, take states: List<List<State>>, max_pause: Size) -> Grid {
   proved require every length in seconds { length > 0 }
   proved require every row in states { row.size == seconds.size }
 
-  Grid { seconds, states }
+  Grid { seconds, states, max_pause }
+}
+
+// `row` is one station's states, as logged or with guesses in them.
+pub spec fn Grid.stretch_in(self, row: [State], slice: Int) -> Int {
+  stretch_total(@seconds, row, @seconds, @max_pause, slice)
+}
+
+pub fn Grid.stretches_in(self, row: [State]) -> List<Int> {
+  require row.size == @seconds.size
+  claim result.size == row.size
+  claim every slice, length in result { length == @stretch_in(row, slice) }
+
+  stretch_totals(@seconds, row, @seconds, @max_pause)
 }
 
 pub spec fn Grid.stretch(self, station: Int, slice: Int) -> Int {
-  stretch_total(@seconds, @states[station], slice)
+  @stretch_in(@states[station], slice)
 }
 
 // The station is active, and no other is in a longer stretch.
@@ -46,7 +63,7 @@ fn Grid.longest_stretches(self) -> List<Int> {
 
   var longest = List.filled(@seconds.size, 0)
   for row in @states {
-    lengths = stretch_totals(@seconds, row)
+    lengths = @stretches_in(row)
     for slice, length in lengths { longest[slice] = max(longest[slice], length) }
   }
 
@@ -56,22 +73,21 @@ fn Grid.longest_stretches(self) -> List<Int> {
 // A station's part in one slice, before it's known whether another station has a turn there too.
 type Standing = longest | has_turn | out
 
-fn standings(seconds: [Int], row: [State], longest: [Int]) -> List<Standing> {
-  require seconds.size == row.size == longest.size
+fn Grid.standings(self, row: [State], longest: [Int]) -> List<Standing> {
+  require @seconds.size == row.size == longest.size
   claim result.size == row.size
   claim every slice, standing in result {
-    (standing is :longest)
-      == (row[slice].is_active and stretch_total(seconds, row, slice) == longest[slice])
+    (standing is :longest) == (row[slice].is_active and @stretch_in(row, slice) == longest[slice])
   }
 
   claim every slice, standing in result { standing is :out or row[slice].is_active }
 
-  lengths = stretch_totals(seconds, row)
+  lengths = @stretches_in(row)
   wins = List.filled_by(row.size, slice => {
     if row[slice].is_active and lengths[slice] == longest[slice] { 1 } else { 0 }
   })
 
-  wins_in_stretch = stretch_totals(wins, row)
+  wins_in_stretch = stretch_totals(wins, row, @seconds, @max_pause)
   List.filled_by(row.size, slice => {
     if wins[slice] > 0 {
       Standing.longest
@@ -105,7 +121,7 @@ pub fn Grid.roles(self) -> List<List<Role>> {
   }
 
   longest = @longest_stretches()
-  rows = @states.map(row => standings(@seconds, row, longest))
+  rows = @states.map(row => @standings(row, longest))
   overlaps = List.filled_by(@seconds.size, slice => rows.count(row => row[slice] is not :out) > 1)
   rows.map(row => List.filled_by(row.size, slice => role_of(row[slice], overlaps[slice])))
 }

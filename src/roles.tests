@@ -8,14 +8,16 @@ table mark(role: Role) -> Str {
 }
 
 // Each picture is a station, with a slice for each second.
-fn drawn_roles(pictures: [Str]) -> List<Text> {
+fn drawn_roles(pictures: [Str], max_pause: Size = 0) -> List<Text> {
   size = pictures[0].size
   states = pictures.map(picture => {
     arm = history(picture)
     List.filled_by(size, second => arm.at(second) else State.unlogged)
   })
 
-  Grid(List.filled(size, 1), states).roles().map(row => row.map(role => mark(role)).join(""))
+  Grid(List.filled(size, 1), states, max_pause)
+    .roles()
+    .map(row => row.map(role => mark(role)).join(""))
 }
 
 test "the role moves through an overlap" {
@@ -46,6 +48,19 @@ test "stretches are compared in seconds, and not in slices" {
   grid = Grid(
     [9, 1, 1, 1],
     [[:working, :working, :blocked, :blocked], [:waiting, :working, :down, :working]],
+    max_pause: 0,
   )
   expect grid.roles()[0] == [:sole, :shifting, :bystander, :bystander]
+}
+
+test "a stretch that goes on past its pauses can beat one that has none" {
+  pictures = ["##.##.##", "###>>>>>"]
+  expect drawn_roles(pictures) == ["---BB-BB", "BBB-----"]
+
+  // The second is still the bottleneck while the first waits, so its stretch has a turn.
+  expect drawn_roles(pictures, max_pause: 1) == ["SS-BB-BB", "rrB-----"]
+}
+
+test "a pause is no part of an overlap" {
+  expect drawn_roles(["######>", "..#.###"], max_pause: 1) == ["BBSBSS-", "--r-rrB"]
 }

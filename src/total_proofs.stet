@@ -21,12 +21,14 @@ spec fn belongs(schedule: Schedule, scope: Scope, second: Int) -> Bool {
 pub proof fn every_second_has_its_sections(
   schedule: Schedule,
   histories: [History],
+  max_pause: Size,
   analysis: Analysis,
   sections: [Section],
   second: Int,
   slot: Slot,
 ) {
-  require analyze(schedule, histories) returns _, identical(analysis, analyze(schedule, histories))
+  require analyze(schedule, histories, max_pause) returns _,
+    identical(analysis, analyze(schedule, histories, max_pause))
   require sections_of(analysis) returns _, identical(sections, sections_of(analysis))
   require Int.min_value() <= second <= Int.max_value(), schedule.counts_under(second, slot)
   claim has_section(sections, :everything)
@@ -36,10 +38,12 @@ pub proof fn every_second_has_its_sections(
 }
 
 // A section counts each second that belongs in it once, in the state that the station had then, and
-// no other second. `from` and `to` are any two times that the shifts lie between.
+// no other second, whatever `max_pause` is. `from` and `to` are any two times that the shifts lie
+// between.
 pub proof fn totals_count_seconds(
   schedule: Schedule,
   histories: [History],
+  max_pause: Size,
   analysis: Analysis,
   section: Section,
   from: Int,
@@ -47,7 +51,8 @@ pub proof fn totals_count_seconds(
   station: Size,
   state: State,
 ) {
-  require analyze(schedule, histories) returns _, identical(analysis, analyze(schedule, histories))
+  require analyze(schedule, histories, max_pause) returns _,
+    identical(analysis, analyze(schedule, histories, max_pause))
   require sections_of(analysis) returns _, sections_of(analysis).has(section)
   require every shift in schedule.shifts.spans { from <= shift.start and shift.end <= to }
   require station < histories.size

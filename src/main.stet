@@ -9,7 +9,7 @@ import ./report { Sheets }
 import ./sheet { InputError, Sheet }
 import ./silences { Trust }
 
-type Silence = Duration where it >= 1s, "has to be at least 1s"
+type Length = Duration where it >= 1s, "has to be at least 1s"
 
 // Shows which station limits a line's output, for each product and shift.
 data Options {
@@ -18,7 +18,8 @@ data Options {
   gain: Bool,  // estimate what one more arm would gain at each station
   semicolons: Bool,  // separate CSV output with semicolons, as Danish Excel expects
   logged_until: Text?,  // each station kept its last state until this time
-  max_silence: Silence?,  // treat a longer gap between a station's rows as unlogged
+  max_silence: Length?,  // treat a longer gap between a station's rows as unlogged
+  max_pause: Length?,  // let an active stretch go on past a pause of up to this long
   zone: Text = "Europe/Copenhagen",  // the time zone of the factory's clocks
 }
 
@@ -26,7 +27,8 @@ Options is cli.Cli {
   folder as "FOLDER",
   format as "--format",
   logged_until as "--logged-until TIME",
-  max_silence as "--max-silence LENGTH"
+  max_silence as "--max-silence LENGTH",
+  max_pause as "--max-pause LENGTH"
 }
 
 const bad_data: u8 = 1
@@ -68,7 +70,14 @@ fn settings_of(options: Options) -> report.Settings {
   }
 
   separator: csv.Separator = if options.semicolons { ';' } else { ',' }
-  report.Settings { local, trust, format: options.format, separator, shows_gain: options.gain }
+  report.Settings {
+    local,
+    trust,
+    max_pause: options.max_pause?.seconds() else 0,
+    format: options.format,
+    separator,
+    shows_gain: options.gain,
+  }
 }
 
 fn main() -> u8 {

@@ -835,6 +835,135 @@ test "--gain with the timeline is a wrong option" with scenarios {
   })
 }
 
+// Load works for the first five minutes. These rows say what Weld does before it stops at 06:06:40.
+fn write_pauses(weld: [Text]) {
+  write_three_stations(
+    "06:15",
+    ["06:00,Weld,waiting"] + weld + [
+      "06:06:40,Weld,blocked", "06:08:20,Weld,working", "06:13,Weld,blocked", "06:15,Weld,unlogged",
+      "06:00,Load,working", "06:05,Load,blocked", "06:15,Load,unlogged", "06:00,Pack,waiting",
+      "06:04:50,Pack,working", "06:08:20,Pack,waiting", "06:13,Pack,working", "06:15,Pack,unlogged",
+    ],
+  )
+}
+
+const two_short_pauses: List<Text> = [
+  "06:01:40,Weld,working", "06:03:20,Weld,waiting", "06:03:22,Weld,working",
+  "06:04:40,Weld,blocked", "06:04:42,Weld,working",
+]
+
+test "--max-pause names the station whose work was chopped up" with scenarios {
+  with_example(() => {
+    write_pauses(two_short_pauses)
+    section = """
+      Main bottleneck: Weld.
+      Scheduled 15:00, of which 0:00 had no bottleneck.
+
+      Station  Rank  Bottleneck  Share  Sole  Shifting  Runner-up
+      Weld        1        6:20  42.2%  4:40      1:40       3:16
+      Load        2        5:00  33.3%  1:44      3:16       0:00
+      Pack        3        3:40  24.4%  3:40      0:00       1:50
+
+      Station  Working  Waiting  Blocked  Down  Changeover  Unlogged  |   Lost  Held up
+      Load        5:00     0:00    10:00  0:00        0:00      0:00  |  10:00    10:00
+      Weld        9:36     1:42     3:42  0:00        0:00      0:00  |   5:24     5:22
+      Pack        5:30     9:30     0:00  0:00        0:00      0:00  |   9:30     9:30
+      """
+    expect run_command("in --max-pause 2s")
+      == whole_report("One more arm should help most at Weld.", [], section)
+    expect verdict_lines("in") == plainly("Pack")
+  })
+}
+
+test "--max-pause isn't rounded up" with scenarios {
+  with_example(() => {
+    write_pauses(two_short_pauses)
+    stdout = """
+      \u{feff}scope,product,shift,station,scheduled,bottleneck,sole,shifting,runner_up,working,waiting,blocked,down,changeover,unlogged,lost,held_up
+      all,,,Load,900,300,290,10,0,300,0,600,0,0,0,600,600
+      all,,,Weld,900,280,280,0,0,576,102,222,0,0,0,324,322
+      all,,,Pack,900,320,320,0,10,330,570,0,0,0,0,570,570
+      product,Hinge,,Load,900,300,290,10,0,300,0,600,0,0,0,600,600
+      product,Hinge,,Weld,900,280,280,0,0,576,102,222,0,0,0,324,322
+      product,Hinge,,Pack,900,320,320,0,10,330,570,0,0,0,0,570,570
+      shift,,Day,Load,900,300,290,10,0,300,0,600,0,0,0,600,600
+      shift,,Day,Weld,900,280,280,0,0,576,102,222,0,0,0,324,322
+      shift,,Day,Pack,900,320,320,0,10,330,570,0,0,0,0,570,570
+      product_shift,Hinge,Day,Load,900,300,290,10,0,300,0,600,0,0,0,600,600
+      product_shift,Hinge,Day,Weld,900,280,280,0,0,576,102,222,0,0,0,324,322
+      product_shift,Hinge,Day,Pack,900,320,320,0,10,330,570,0,0,0,0,570,570
+
+      """
+    for length in ["1.5s", "1999ms", "1s"] {
+      expect run_command("in --max-pause {length} --format csv") == CommandResult { stdout }
+    }
+  })
+}
+
+// Returns the timeline without its dates and offsets.
+fn short_timeline(options: Str) -> Text {
+  outcome = run_command("in {options} --format timeline")
+  expect outcome.exit_code == 0 and outcome.stderr == ""
+  outcome.stdout.replace("2027-01-04 ", "").replace("+01:00", "")
+}
+
+test "a pause of two states ends a stretch if they're too long together" with scenarios {
+  with_example(() => {
+    write_pauses([
+      "06:01:40,Weld,working", "06:03:20,Weld,blocked", "06:03:21,Weld,waiting",
+      "06:03:23,Weld,working", "06:04:38,Weld,blocked", "06:04:40,Weld,waiting",
+      "06:04:42,Weld,working",
+    ])
+    expect short_timeline("--max-pause 3s") == """
+      \u{feff}start,end,seconds,product,shift,bottleneck,runner_up
+      06:00:00,06:04:50,290,Hinge,Day,Load,
+      06:04:50,06:05:00,10,Hinge,Day,Load,Pack
+      06:05:00,06:08:20,200,Hinge,Day,Pack,
+      06:08:20,06:13:00,280,Hinge,Day,Weld,
+      06:13:00,06:15:00,120,Hinge,Day,Pack,
+
+      """
+  })
+}
+
+test "--gain goes by the longer stretches, and a pause is still slack" with scenarios {
+  with_example(() => {
+    write_pauses(two_short_pauses)
+    write_file("in/line.csv", "station,arms\nLoad,1\nWeld,1\nPack,2\n")
+    stdout = """
+      \u{feff}scope,product,shift,station,scheduled,bottleneck,sole,shifting,runner_up,working,waiting,blocked,down,changeover,unlogged,lost,held_up,arms,limiting,saved,next_limit,advice
+      all,,,Load,900,300,104,196,0,300,0,600,0,0,0,600,600,1,300,104,Weld,
+      all,,,Weld,900,380,280,100,196,576,102,222,0,0,0,324,322,1,380,190,,best
+      all,,,Pack,900,220,220,0,110,330,570,0,0,0,0,570,570,2,220,73,,
+      product,Hinge,,Load,900,300,104,196,0,300,0,600,0,0,0,600,600,1,300,104,Weld,
+      product,Hinge,,Weld,900,380,280,100,196,576,102,222,0,0,0,324,322,1,380,190,,best
+      product,Hinge,,Pack,900,220,220,0,110,330,570,0,0,0,0,570,570,2,220,73,,
+      shift,,Day,Load,900,300,104,196,0,300,0,600,0,0,0,600,600,1,300,104,Weld,
+      shift,,Day,Weld,900,380,280,100,196,576,102,222,0,0,0,324,322,1,380,190,,best
+      shift,,Day,Pack,900,220,220,0,110,330,570,0,0,0,0,570,570,2,220,73,,
+      product_shift,Hinge,Day,Load,900,300,104,196,0,300,0,600,0,0,0,600,600,1,300,104,Weld,
+      product_shift,Hinge,Day,Weld,900,380,280,100,196,576,102,222,0,0,0,324,322,1,380,190,,best
+      product_shift,Hinge,Day,Pack,900,220,220,0,110,330,570,0,0,0,0,570,570,2,220,73,,
+
+      """
+    expect run_command("in --max-pause 2s --gain --format csv") == CommandResult { stdout }
+  })
+}
+
+test "a --max-pause that's under a second, or can't be read, is a wrong option" with scenarios {
+  with_example(() => {
+    for length in ["0s", "999ms"] {
+      expect run_command("in --max-pause {length}")
+        == refusal(2, "--max-pause: has to be at least 1s (see --help)")
+    }
+
+    unreadable = "--max-pause has to be a length of time, such as 250ms, 30s or 1h30m (see --help)"
+    for length in ["2", "-2s", "short", "''"] {
+      expect run_command("in --max-pause {length}") == refusal(2, unreadable)
+    }
+  })
+}
+
 fn with_files(files: [File], scene: fn()) {
   scenarios.run(main, autostart: false, scene: () => {
     for file in files { write_file("in/{file.name}", file.text()) }

@@ -21,6 +21,7 @@ pub type Format = text | csv | timeline
 pub data Settings {
   local: Zone,
   trust: Trust = Trust {},
+  max_pause: Size = 0,  // This is in seconds. With 0, every pause ends a stretch.
   format: Format = :text,
   separator: csv.Separator = ',',
   shows_gain: Bool = false,
@@ -40,9 +41,15 @@ spec fn is_vouched_for(rows: [Change], second: Int, trust: Trust) -> Bool {
 }
 
 // This leaves the logs with the options applied, as the warnings need them.
-fn analyze_logs(schedule: Schedule, edit logs: List<List<Change>>, trust: Trust) -> Analysis {
+fn analyze_logs(
+  schedule: Schedule,
+  edit logs: List<List<Change>>,
+  trust: Trust,
+  max_pause: Size,
+) -> Analysis {
   proved require every rows in logs { is_in_order(rows) }
   claim result.roles.size == (old logs).size
+  claim result.grid.max_pause == max_pause
 
   // The slices are this schedule's. The claims after these would hold of no slices at all.
   claim every second: Int {
@@ -75,7 +82,7 @@ fn analyze_logs(schedule: Schedule, edit logs: List<List<Change>>, trust: Trust)
 
   var histories = List<History>()
   for edit changes in logs { histories.push(trust.history(edit changes)) }
-  analyze(schedule, histories, max_pause: 0)
+  analyze(schedule, histories, max_pause)
 }
 
 pub fn make(sheets: Sheets, settings: Settings) -> Report {
@@ -88,7 +95,7 @@ pub fn make(sheets: Sheets, settings: Settings) -> Report {
   // This has to come before the analysis, which applies the options to the logs.
   if lost_seconds.is_suspected(logs, settings.local) { warnings.push(lost_seconds.warning) }
 
-  analysis = analyze_logs(schedule, edit logs, settings.trust)
+  analysis = analyze_logs(schedule, edit logs, settings.trust, settings.max_pause)
   if analysis.periods.spans.is_empty() { fail sheets.shifts.error(1, "no time is scheduled") }
 
   for station, name in stations {

@@ -1,7 +1,7 @@
 # Notes
 
 ## Open questions for the owner
-None.
+- May the needless quotes in CSV go without `--max-pause` too? A row with joined names, such as `Weld + Pack`, has every cell in quotes, but the cases for `--max-pause` have none, and output without it mustn't change. So only that option leaves them out. A spreadsheet reads the same cells either way.
 
 ## Rules that must always hold
 1. Each station's states add up to the scheduled time, in whole seconds.

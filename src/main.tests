@@ -926,6 +926,81 @@ test "a pause of two states ends a stretch if they're too long together" with sc
   })
 }
 
+test "a pause adds nothing to a stretch, so it can't break a tie" with scenarios {
+  with_example(() => {
+    write_pauses([
+      "06:03:07,Weld,down", "06:04:10,Weld,blocked", "06:04:11,Weld,waiting",
+      "06:04:13,Weld,working",
+    ])
+    expect short_timeline("--max-pause 3s") == """
+      \u{feff}start,end,seconds,product,shift,bottleneck,runner_up
+      06:00:00,06:03:07,187,Hinge,Day,Load,
+      06:03:07,06:04:10,63,Hinge,Day,Load,Weld
+      06:04:10,06:04:13,3,Hinge,Day,Load,
+      06:04:13,06:04:50,37,Hinge,Day,Load,Weld
+      06:04:50,06:05:00,10,Hinge,Day,Load,Weld + Pack
+      06:05:00,06:06:40,100,Hinge,Day,Weld + Pack,
+      06:06:40,06:08:20,100,Hinge,Day,Pack,
+      06:08:20,06:13:00,280,Hinge,Day,Weld,
+      06:13:00,06:15:00,120,Hinge,Day,Pack,
+
+      """
+  })
+}
+
+test "a stretch goes on past a pause that has a break and a new product in it" with scenarios {
+  with_example(() => {
+    write_pauses(["06:01:40,Weld,working", "06:03:19,Weld,waiting", "06:04:21,Weld,working"])
+    write_file("in/breaks.csv", "break,start,end\nTea,2027-01-04 06:03:20,2027-01-04 06:04:20\n")
+    runs = """
+      product,start,end
+      Hinge,2027-01-04 06:00:00,2027-01-04 06:03:50
+      Lid,2027-01-04 06:03:50,2027-01-04 06:15:00
+      """
+    write_file("in/runs.csv", runs)
+    expect short_timeline("--max-pause 2s") == """
+      \u{feff}start,end,seconds,product,shift,bottleneck,runner_up
+      06:00:00,06:01:40,100,Hinge,Day,Load,
+      06:01:40,06:03:19,99,Hinge,Day,Load,Weld
+      06:03:19,06:03:20,1,Hinge,Day,Load,
+      06:04:20,06:04:21,1,Lid,Day,Load,
+      06:04:21,06:04:50,29,Lid,Day,Load,Weld
+      06:04:50,06:05:00,10,Lid,Day,Load,Weld + Pack
+      06:05:00,06:06:40,100,Lid,Day,Weld,Pack
+      06:06:40,06:08:20,100,Lid,Day,Pack,
+      06:08:20,06:13:00,280,Lid,Day,Weld,
+      06:13:00,06:15:00,120,Lid,Day,Pack,
+
+      """
+  })
+}
+
+test "joined names put a CSV row in quotes, except with --max-pause" with scenarios {
+  with_example(() => {
+    write_three_stations("06:01", ["Load", "Weld", "Pack"].flat_map(name => [
+      "06:00,{name},working",
+      "06:01,{name},unlogged",
+    ]))
+    expect short_timeline("").lines()[1]
+      == `"06:00:00","06:01:00","60","Hinge","Day","Load + Weld + Pack",""`
+    expect short_timeline("--max-pause 1s").lines()[1]
+      == "06:00:00,06:01:00,60,Hinge,Day,Load + Weld + Pack,"
+
+    gain = "in --gain --format csv --semicolons"
+    expect run_command(gain).stdout.lines()[1].ends_with(`;"60";"0";"Weld + Pack";""`)
+    expect run_command("{gain} --max-pause 1s").stdout.lines()[1].ends_with(";60;0;Weld + Pack;")
+
+    // A name that needs quotes, or could run as a formula, is guarded as ever.
+    for product in ["A, B", "A; + 1", "A + =1", `A ""B""`] {
+      write_file(
+        "in/runs.csv",
+        "product,start,end\n\"{product}\",2027-01-04 06:00,2027-01-04 06:01\n",
+      )
+      expect short_timeline("--max-pause 1s") == short_timeline("")
+    }
+  })
+}
+
 test "--gain goes by the longer stretches, and a pause is still slack" with scenarios {
   with_example(() => {
     write_pauses(two_short_pauses)

@@ -82,3 +82,15 @@ pub type ArmCount = Int where 0 <= it <= 3
 pub fn with_gain(case: Case, arms: [ArmCount; 3]?) -> Case {
   Case { ..case, arms: arms.map(column => column.map(count => Int(count))), shows_gain: true }
 }
+
+pub type PauseLength = Int where 1 <= it <= 6
+
+pub data Pauses {
+  max_ticks: PauseLength,
+  is_almost_more: Bool,  // The limit is a second short of covering one more tick.
+}
+
+pub fn with_pauses(case: Case, pauses: Pauses) -> Case {
+  extra = if pauses.is_almost_more { case.tick_seconds - 1 } else { 0 }
+  Case { ..case, max_pause: pauses.max_ticks * case.tick_seconds + extra }
+}

@@ -1,7 +1,9 @@
 // These tests run the real main on a simulated machine, which starts with the example's files.
 import sim
 import server/scenarios { CommandResult, run_command, start_command, write_file }
-import ./factories { ArmCount, Factory, Silences, ticks_of, with_gain, with_silences }
+import ./factories {
+  ArmCount, Factory, Pauses, Silences, ticks_of, with_gain, with_pauses, with_silences,
+}
 import ./model { Calendar, Case }
 import ./model_input { File, Order, Style, files_of, log_of, options_of }
 import ./model_output {
@@ -1082,6 +1084,24 @@ test "--gain matches the model, with every other option" (
   case = with_gain(Case { ..with_silences(ticks_of(factory), silences), calendar }, arms)
   with_files(files_of(case, style), () => {
     expect without_padding(printed(case, style, "")) == expected_text(case, log_of(case, style))
+    expect without_quotes(printed(case, style, "--format csv --semicolons"), separator: ';')
+      == expected_totals(case)
+  })
+}
+
+test "--max-pause matches the model, in every format and with every other option" (
+  factory: Factory,
+  silences: Silences,
+  pauses: Pauses,
+  calendar: Calendar,
+  arms: [ArmCount; 3]?,
+  style: Style,
+) with scenarios {
+  plain = with_pauses(Case { ..with_silences(ticks_of(factory), silences), calendar }, pauses)
+  case = if arms is none { plain } else { with_gain(plain, arms) }
+  with_files(files_of(case, style), () => {
+    expect without_padding(printed(case, style, "")) == expected_text(case, log_of(case, style))
+    expect without_quotes(printed(plain, style, "--format timeline")) == expected_timeline(plain)
     expect without_quotes(printed(case, style, "--format csv --semicolons"), separator: ';')
       == expected_totals(case)
   })

@@ -43,6 +43,7 @@ pub data Case {
   tick_seconds: Int = 1,
   logged_until: Int? = none,  // This is a tick's position.
   max_silence: Int? = none,   // This is in seconds.
+  max_pause: Int? = none,     // So is this.
   arms: List<Int>? = none,    // This is a column of line.csv.
   shows_gain: Bool = false,
 }
@@ -100,31 +101,40 @@ pub fn Case.scheduled(self) -> List<Scheduled> {
   ticks
 }
 
-// Returns the positions of the ticks in the station's active stretch.
-fn stretch(ticks: [Scheduled], station: Int, now: Int) -> List<Int> {
-  active = ticks.map(tick => tick.marks[station] is :working | :down | :changeover)
-  if not active[now] { return [] }
-  var first = now, end = now
-  while first > 0 and active[first - 1] { first -= 1 }
-  while end < active.size and active[end] { end += 1 }
-  List.filled_by(end - first, offset => first + offset)
+// Returns the positions of the active ticks in the station's stretch.
+fn stretch(case: Case, ticks: [Scheduled], station: Int, now: Int) -> List<Int> {
+  var found = List<Int>()
+  for then, tick in ticks {
+    if tick.marks[station] is :waiting | :blocked | :unlogged { continue }
+    if found.last() is some(last)
+        and (then - last - 1) * case.tick_seconds > (case.max_pause else 0) {
+      if then > now { break }
+      found.clear()
+    }
+
+    found.push(then)
+  }
+
+  if found.has(now) { found } else { [] }
 }
 
-fn leads(ticks: [Scheduled], station: Int, now: Int) -> Bool {
-  length = stretch(ticks, station, now).size
-  length > 0 and [0, 1, 2].all(other => stretch(ticks, other, now).size <= length)
+fn leads(case: Case, ticks: [Scheduled], station: Int, now: Int) -> Bool {
+  length = stretch(case, ticks, station, now).size
+  length > 0 and [0, 1, 2].all(other => stretch(case, ticks, other, now).size <= length)
 }
 
-fn has_turn(ticks: [Scheduled], station: Int, now: Int) -> Bool {
-  stretch(ticks, station, now).any(then => leads(ticks, station, then))
+fn has_turn(case: Case, ticks: [Scheduled], station: Int, now: Int) -> Bool {
+  stretch(case, ticks, station, now).any(then => leads(case, ticks, station, then))
 }
 
-pub fn leaders_at(ticks: [Scheduled], now: Int) -> List<Int> {
-  [0, 1, 2].filter(station => leads(ticks, station, now))
+pub fn leaders_at(case: Case, ticks: [Scheduled], now: Int) -> List<Int> {
+  [0, 1, 2].filter(station => leads(case, ticks, station, now))
 }
 
-pub fn runners_up_at(ticks: [Scheduled], now: Int) -> List<Int> {
-  [0, 1, 2].filter(station => has_turn(ticks, station, now) and not leads(ticks, station, now))
+pub fn runners_up_at(case: Case, ticks: [Scheduled], now: Int) -> List<Int> {
+  [0, 1, 2].filter(
+    station => has_turn(case, ticks, station, now) and not leads(case, ticks, station, now)
+  )
 }
 
 // The CSV has all but the last three, in this order.
@@ -147,10 +157,10 @@ pub type Column =
   | partly_unlogged
 
 // Says which columns this tick is counted in.
-fn columns_at(ticks: [Scheduled], station: Int, now: Int) -> List<Column> {
+fn columns_at(case: Case, ticks: [Scheduled], station: Int, now: Int) -> List<Column> {
   mark = ticks[now].marks[station]
-  leaders = leaders_at(ticks, now)
-  runners_up = runners_up_at(ticks, now)
+  leaders = leaders_at(case, ticks, now)
+  runners_up = runners_up_at(case, ticks, now)
   is_leader = leaders.has(station)
   is_overlap = leaders.size + runners_up.size > 1
   Column.all.filter(column => match column {
@@ -192,8 +202,10 @@ pub fn Section.seconds(self, station: Int, column: Column) -> Int {
 // Returns the sections of each kind in the order that they first appear.
 pub fn Case.sections(self) -> List<Section> {
   ticks = @scheduled()
-  counted =
-    List.filled_by(ticks.size, now => List.filled_by(3, station => columns_at(ticks, station, now)))
+  counted = List.filled_by(
+    ticks.size,
+    now => List.filled_by(3, station => columns_at(self, ticks, station, now)),
+  )
   var sections = Map<Scope, List<Map<Column, Int>>>()
   for kind in 0..4 {
     for now, tick in ticks {
@@ -220,25 +232,32 @@ pub fn guessed(ticks: [Scheduled], guess: fn(Int, Int) -> Mark) -> List<Schedule
   filled
 }
 
-fn bottleneck_time(ticks: [Scheduled], scope: Scope, station: Int) -> Int {
+fn bottleneck_time(case: Case, ticks: [Scheduled], scope: Scope, station: Int) -> Int {
   List
     .filled_by(ticks.size, now => now)
-    .count(now => scopes_of(ticks[now]).has(scope) and leads(ticks, station, now))
+    .count(now => scopes_of(ticks[now]).has(scope) and leads(case, ticks, station, now))
 }
 
-pub fn sole_leader(ticks: [Scheduled], scope: Scope) -> Int? {
-  times = [0, 1, 2].map(station => bottleneck_time(ticks, scope, station))
+pub fn sole_leader(case: Case, ticks: [Scheduled], scope: Scope) -> Int? {
+  times = [0, 1, 2].map(station => bottleneck_time(case, ticks, scope, station))
   times.find_where(time => times.count(other => other >= time) == 1)
 }
 
-fn time_if(ticks: [Scheduled], scope: Scope, station: Int, own: Mark, others: Mark) -> Int {
+fn time_if(
+  case: Case,
+  ticks: [Scheduled],
+  scope: Scope,
+  station: Int,
+  own: Mark,
+  others: Mark,
+) -> Int {
   supposed = guessed(ticks, (whose, _) => if whose == station { own } else { others })
-  bottleneck_time(supposed, scope, station)
+  bottleneck_time(case, supposed, scope, station)
 }
 
-pub fn is_beyond_doubt(ticks: [Scheduled], scope: Scope, leader: Int) -> Bool {
-  least = time_if(ticks, scope, leader, own: :waiting, others: :working)
+pub fn is_beyond_doubt(case: Case, ticks: [Scheduled], scope: Scope, leader: Int) -> Bool {
+  least = time_if(case, ticks, scope, leader, own: :waiting, others: :working)
   [0, 1, 2].all(rival => {
-    rival == leader or least > time_if(ticks, scope, rival, own: :working, others: :waiting)
+    rival == leader or least > time_if(case, ticks, scope, rival, own: :working, others: :waiting)
   })
 }

@@ -13,7 +13,7 @@ fn saving_in_part(case: Case, ticks: [Scheduled], scope: Scope, station: Int) ->
   var limiting = 0, slacks = [0, 0, 0]
   for now, tick in ticks {
     if not scopes_of(tick).has(scope) or tick.marks[station] is not :working { continue }
-    if not leaders_at(ticks, now).has(station) { continue }
+    if not leaders_at(case, ticks, now).has(station) { continue }
     limiting += case.tick_seconds
     for other, mark in tick.marks {
       if mark is :waiting | :blocked { slacks[other] += case.tick_seconds }

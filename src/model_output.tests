@@ -60,15 +60,15 @@ pub fn expected_totals(case: Case) -> Text {
   rows.join("\n")
 }
 
-fn timeline_cells(ticks: [Scheduled], now: Int) -> Text {
-  leaders = names(leaders_at(ticks, now), " + ")
-  "{ticks[now].product},{ticks[now].shift},{leaders},{names(runners_up_at(ticks, now), " + ")}"
+fn timeline_cells(case: Case, ticks: [Scheduled], now: Int) -> Text {
+  leaders = names(leaders_at(case, ticks, now), " + ")
+  "{ticks[now].product},{ticks[now].shift},{leaders},{names(runners_up_at(case, ticks, now), " + ")}"
 }
 
 // Ticks share a row if they follow each other on the clock, and would read the same.
 pub fn expected_timeline(case: Case) -> Text {
   ticks = case.scheduled()
-  cells = List.filled_by(ticks.size, now => timeline_cells(ticks, now))
+  cells = List.filled_by(ticks.size, now => timeline_cells(case, ticks, now))
   var rows: List<Text> = ["start,end,seconds,product,shift,bottleneck,runner_up"], first = 0
   for now, tick in ticks {
     end = tick.position + 1
@@ -162,7 +162,7 @@ fn leaders_of(section: Section) -> List<Int> {
 
 data Wording { advice: Text, main_bottleneck: Text }
 
-fn wording(ticks: [Scheduled], section: Section) -> Wording {
+fn wording(case: Case, ticks: [Scheduled], section: Section) -> Wording {
   leaders = leaders_of(section)
   named = names(leaders, " and ")
   match leaders {
@@ -170,7 +170,7 @@ fn wording(ticks: [Scheduled], section: Section) -> Wording {
       advice: "The log doesn't show where one more arm would help.",
       main_bottleneck: "none, as no station was logged as active",
     }
-    [leader] if is_beyond_doubt(ticks, section.scope, leader) => Wording {
+    [leader] if is_beyond_doubt(case, ticks, section.scope, leader) => Wording {
       advice: "One more arm should help most at {named}.",
       main_bottleneck: named,
     }
@@ -189,8 +189,8 @@ fn times(section: Section, station: Int, columns: [Column]) -> Text {
   columns.map(column => minutes(section.seconds(station, column))).join(" ")
 }
 
-fn findings(ticks: [Scheduled], section: Section) -> List<Text> {
-  var lines: List<Text> = ["Main bottleneck: {wording(ticks, section).main_bottleneck}."]
+fn findings(case: Case, ticks: [Scheduled], section: Section) -> List<Text> {
+  var lines: List<Text> = ["Main bottleneck: {wording(case, ticks, section).main_bottleneck}."]
   if leaders_of(section) is [leader] and section.seconds(leader, :stopped) > 0 {
     stopped = times(section, leader, [:stopped])
     lines.push("For {stopped} of its time as the bottleneck, it was down or being changed over.")
@@ -286,13 +286,13 @@ pub fn expected_text(case: Case, log: [LogRow]) -> Text {
     if case.shows_gain {
       gain_advice(case, sections[0])
     } else {
-      wording(ticks, sections[0]).advice
+      wording(case, ticks, sections[0]).advice
     },
   ]
   lines.append(expected_warnings(case, log).map(warning => "Warning: {warning}"))
   for section in sections {
     lines.append(["", "== {title(section.scope)} =="])
-    lines.append(findings(ticks, section))
+    lines.append(findings(case, ticks, section))
     lines.push("")
     lines.append(ranking_table(section))
     lines.push("")

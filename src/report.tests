@@ -1,5 +1,7 @@
 // Compares the whole program, from CSV text to its report, with the model.
-import ./factories { ArmCount, Factory, Silences, ticks_of, with_gain, with_silences }
+import ./factories {
+  ArmCount, Factory, Pauses, Silences, ticks_of, with_gain, with_pauses, with_silences,
+}
 import ./model { Case, Mark, Tick, guessed, sole_leader }
 import ./model_gain { top_savers }
 import ./model_input { Style, files_of, log_of }
@@ -25,6 +27,7 @@ fn report_on(case: Case, format: Format) -> Report {
   make(sheets_of(case), Settings {
     local: Zone.new_utc(),
     trust,
+    max_pause: case.max_pause else 0,
     format,
     shows_gain: case.shows_gain,
   })
@@ -76,7 +79,7 @@ fn expect_plain_leaders_lead(case: Case, guesses: [[[Bool; 3]; 5]]) {
 
     for (scope, printed) in verdicts {
       for station in 0..3 {
-        if printed == "{stations[station]}." { expect sole_leader(truth, scope) == station }
+        if printed == "{stations[station]}." { expect sole_leader(case, truth, scope) == station }
       }
     }
   }
@@ -118,12 +121,7 @@ test "the gains match the model, with short dropouts" (factory: Factory, arms: [
 }
 
 // Each guess has a state for each station in an unlogged tick, and repeats after five ticks.
-test "a station that's advised plainly saves the most alone, whatever went unlogged" (
-  factory: Factory,
-  arms: [ArmCount; 3]?,
-  guesses: [[[Mark; 3]; 5]; 4],
-) {
-  case = with_gain(Case { ticks: ticks_of(factory) }, arms)
+fn expect_plain_advice_holds(case: Case, guesses: [[[Mark; 3]; 5]]) {
   sections = case.sections()
   output = report_on(case, :csv).text
   for index, row in output.lines()[1..] {
@@ -133,4 +131,55 @@ test "a station that's advised plainly saves the most alone, whatever went unlog
       expect top_savers(case, truth, sections[index / 3].scope) == [index % 3]
     }
   }
+}
+
+test "a station that's advised plainly saves the most alone, whatever went unlogged" (
+  factory: Factory,
+  arms: [ArmCount; 3]?,
+  guesses: [[[Mark; 3]; 5]; 4],
+) {
+  expect_plain_advice_holds(with_gain(Case { ticks: ticks_of(factory) }, arms), guesses)
+}
+
+test "pauses match the model, in any schedule" (ticks: List<Tick>, pauses: Pauses) {
+  expect_model(with_pauses(Case { ticks, tick_seconds: 7 }, pauses))
+}
+
+test "pauses match the model, with every state in one unbroken shift" (
+  seconds: [[Mark?; 3]; 24],
+  pauses: Pauses,
+  shows_gain: Bool,
+) {
+  ticks = seconds.map(marks => Tick { shift: :a, is_break: false, product: :a, marks })
+  expect_model(with_pauses(Case { ticks, shows_gain }, pauses))
+}
+
+test "plain leaders and advice hold under the same --max-pause, whatever went unlogged" (
+  factory: Factory,
+  pauses: Pauses,
+  arms: [ArmCount; 3]?,
+  activity: [[[Bool; 3]; 5]; 4],
+  marks: [[[Mark; 3]; 5]; 4],
+) {
+  case = with_pauses(Case { ticks: ticks_of(factory) }, pauses)
+  expect_plain_leaders_lead(case, activity)
+  expect_plain_advice_holds(with_gain(case, arms), marks)
+}
+
+// Returns the six states and Lost, from each row of the CSV.
+fn state_times(case: Case) -> List<Text> {
+  report_on(case, :csv).text
+    .lines()
+    .map(row => without_quotes(row).split(',').list()[9..16].join(","))
+}
+
+test "--max-pause changes no time in any state, and no Lost time" (
+  factory: Factory,
+  silences: Silences,
+  pauses: Pauses,
+) {
+  case = with_silences(ticks_of(factory), silences)
+  times = state_times(case)
+  expect times[0] == "working,waiting,blocked,down,changeover,unlogged,lost"
+  expect state_times(with_pauses(case, pauses)) == times
 }

@@ -1,8 +1,8 @@
 #!/usr/bin/env python3
 """Simulates a line in which each product has one slow station, and checks that $PROGRAM finds it,
 and that --gain advises it. Then the slow stations' loggers drop out, and each verdict and each piece
-of advice has to stay the same or be doubted. Last, the log loses its seconds, which has to be warned
-of.
+of advice has to stay the same or be doubted. Then a second of waiting is logged before every part,
+which --max-pause has to see past. Last, the log loses its seconds, which has to be warned of.
 
 The line has eight arms with no buffers between them, and runs two shifts a day. An argument sets
 the number of days.
@@ -64,6 +64,12 @@ def with_dropouts(rows):
     for time, name, state in rows:
         is_lost = name in SLOW_STATION.values() and state == "working" and random.random() < 1 / 90
         yield time, name, "unlogged" if is_lost else state
+
+
+def with_pauses(rows):
+    """Logs the first second of every part as waiting."""
+    for time, name, state in rows:
+        yield after(datetime.fromisoformat(time), 1) if state == "working" else time, name, state
 
 
 def without_seconds(rows):
@@ -130,6 +136,17 @@ for truth, printed in zip(fully_logged, main_bottlenecks(), strict=True):
     assert printed == truth or printed.endswith("could hide another."), (truth, printed)
 for truth, printed in zip(gains, csv_rows("--gain"), strict=True):
     assert printed["advice"] != "best" or truth["advice"] == "best", (truth, printed)
+
+with open("full.csv", newline="") as file:
+    write("states.csv", with_pauses(csv.reader(file)))
+chopped, joined = csv_rows("--gain"), csv_rows("--gain", "--max-pause", "1s")
+for truth, plain, row in zip(gains, chopped, joined, strict=True):
+    assert all(row[column] == plain[column] for column in STATES + ["lost"]), (plain, row)
+    if row["station"] == SLOW_STATION.get(row["product"]):
+        # The pauses themselves take about 3% of the slow arm's work.
+        nearly_all = 0.95 * int(truth["bottleneck"])
+        assert int(plain["bottleneck"]) < nearly_all < int(row["bottleneck"]), (truth, plain, row)
+        assert row["advice"] == "best", row
 
 with open("full.csv", newline="") as file:
     write("states.csv", without_seconds(csv.reader(file)))

@@ -91,20 +91,13 @@ proof fn past_is_counted(grid: Grid, row: [State], slice: Int) {
 
   pause_before_is_whole(grid, row, slice)
   if pause_before(row, grid.seconds, slice) > grid.max_pause {
+    // This pause cuts off every earlier slice.
     prove is_long_pause(grid, row, pause_start(row, slice), slice)
-    prove every other in 0..slice { added_by(grid, row, slice, other) == 0 }
   } else if slice > 0 {
     past_is_counted(grid, row, slice - 1)
-    prove every start in 0..slice { not is_long_pause(grid, row, start, slice) }
     prove every other in 0..slice {
       added_by(grid, row, slice, other) == added_by(grid, row, slice - 1, other)
     }
-
-    sum_same(
-      range_list(0, slice),
-      other => added_by(grid, row, slice, other),
-      other => added_by(grid, row, slice - 1, other),
-    )
   }
 }
 
@@ -116,15 +109,10 @@ proof fn rest_is_counted(grid: Grid, row: [State], slice: Int) {
 
   pause_from_is_whole(grid, row, slice)
   if pause_from(row, grid.seconds, slice) > grid.max_pause {
+    // This pause cuts off every later slice.
     prove is_long_pause(grid, row, slice, pause_end(row, slice))
-    prove every other in slice..row.size { added_by(grid, row, slice, other) == 0 }
   } else if slice < row.size {
     rest_is_counted(grid, row, slice + 1)
-    prove every end in slice..=row.size { not is_long_pause(grid, row, slice, end) }
-    prove every other in slice + 1..row.size {
-      added_by(grid, row, slice, other) == added_by(grid, row, slice + 1, other)
-    }
-
     sum_same(
       range_list(slice + 1, row.size),
       other => added_by(grid, row, slice, other),

@@ -2,13 +2,14 @@
 
 Shows which station limits a line's output, for each product and shift, and so where one more robot
 arm should go. At each moment, the bottleneck is the station with the longest unbroken active
-stretch.
+stretch, though `--max-pause` lets a stretch go on past short pauses.
 
     stet build                                  # writes tmp/main
     tmp/main example                            # the report, as in example/report.txt
     tmp/main example --format csv --semicolons  # its tables in seconds, for Danish Excel
     tmp/main example --format timeline          # who was the bottleneck when
     tmp/main example --gain                     # the report, with what one more arm would gain
+    tmp/main example --max-pause 2s             # the report, looking past pauses of up to 2 seconds
 
 ## Input
 Put five CSV files in a folder, as in example/.
@@ -52,6 +53,27 @@ Names in CSV output match the input, except that one which could run as a formul
 it. Excel may show a name like `007` as a number, or `3-4` as a date, unless that column is imported
 as text.
 
+## When a station pauses between parts
+Some controllers log a second of waiting between every two parts. That chops the busiest station's
+work into short stretches, and the advice can go to another. If states.csv has such pauses, give
+`--max-pause LENGTH`, just long enough to cover them, as in `--max-pause 2s`. Any more would also pass
+over real waits for parts or for room, which are what shows that a station isn't the bottleneck.
+
+A pause is all the scheduled seconds between one of a station's active seconds and its next, in any
+mix of waiting, blocked and unlogged. One of at most LENGTH doesn't end the stretch, and a longer one
+does.
+- A stretch may go on past any number of pauses, each judged on its own.
+- Its length is the number of its active seconds. A pause adds nothing to that, or to an overlap.
+- Breaks and nights stop a pause's clock. A change of shift or product doesn't start a new pause.
+- `--max-silence` and `--logged-until` are applied first.
+
+LENGTH is written as for `--max-silence`, and has to be at least `1s`. It isn't rounded up, so `1.5s`
+doesn't cover a pause of two seconds. The option works with every format and with `--gain`, and never
+changes a station's time in any state, or its Lost time.
+
+A station isn't the bottleneck while it pauses. The active one with the longest stretch then has a
+turn, so expect much of the leader's time to show as Shifting and not as Sole.
+
 ## When a log may have lost its seconds
 A spreadsheet that shows only hours and minutes saves its times that way. The last row in each minute
 then gets the whole minute, which can change the ranking, so use the logger's own file. A warning
@@ -68,13 +90,15 @@ gets no such warning.
 
 ## When the leader is doubted
 The ranking and its leader come from the logged times. Even a short dropout can change the ranking,
-because one unlogged second cuts a stretch in two, and a rival's may then be the longest. So every
+because one unlogged second can cut a stretch in two, and a rival's may then be the longest. So every
 section works out two more bottleneck times for each station:
 
 | Its | If its own unlogged seconds had been | And every other station's had been |
 |-|-|-|
 | least | waiting | working |
 | most | working | waiting |
+
+With `--max-pause`, the unlogged seconds are filled first, and the pauses found afterwards.
 
 The leader is named plainly when its least is more than every other station's most. Otherwise, even
 if they're equal, the section says that the unlogged time could hide another. The advice at the top
@@ -141,15 +165,18 @@ These are proved, for any schedule, rows and options once they've been read:
 - A station that's waiting, blocked or unlogged is never the bottleneck or a runner-up at that
   second. Nor is one that's been silent for longer than `--max-silence`, or whose log has ended.
 - The bottleneck is exactly the active station, or the stations that tie, with the longest stretch.
+- A stretch's length is the number of its active, scheduled seconds. It ends exactly at a pause that's
+  longer than `--max-pause`, or without that option, at any pause.
 - Each scheduled second is counted once in the first section, and once each in those for its
   product, its shift and the two together. No other section counts it, and none counts a break.
 - In every section, a station's six states add up to the scheduled time, and each total is the
-  number of that section's seconds that it spent in that state.
+  number of that section's seconds that it spent in that state. So `--max-pause` changes none of them.
 - The ranking has every station, in order of bottleneck time. A tie lists exactly the stations with
   the most, a station that's named alone has more than any other, and nobody is named only when no
   station has any.
 - A section's leader is judged beyond doubt exactly when its least is more than every other
-  station's most. It would then still lead alone, whatever each station did in each unlogged second.
+  station's most. It would then still lead alone under the same `--max-pause`, whatever each station
+  did in each unlogged second.
 - Where no scheduled second is unlogged, no leader is doubted, by bottleneck time or by Saved.
 - With `--gain`, every section's Limiting, Saved and next limits follow the rule above.
 - A station's Saved is never more than half the time that it spent working as the bottleneck in that
@@ -157,8 +184,8 @@ These are proved, for any schedule, rows and options once they've been read:
 - The third table has every station, in order of Saved. The advice names exactly those with the most,
   and nobody only when every Saved is 0.
 - A station is advised alone and beyond doubt exactly when it leads, and its least Saved is more than
-  every other station's most. It would then still save the most, alone, whatever each station did in
-  each unlogged second.
+  every other station's most. It would then still save the most, alone, under the same `--max-pause`,
+  whatever each station did in each unlogged second.
 
 The proofs begin after the text is parsed, and end at the totals and verdicts, before they're worded.
 These are only tested:
@@ -171,11 +198,12 @@ These are only tested:
   printed
 
 The text report, the CSV, the timeline and the warnings are compared in full with a slow model, on
-generated factories of three stations. Those include `--gain`, both options for silences, rows out of
-order, fractions of a second, each form of time, and zones whose clocks change during a shift. The
-built program also has to find and advise the slow arm in a simulated line of eight, and to warn when
-that line's log loses its seconds. Nothing checks Gain against what a real arm adds. Indexes and sums
-that aren't proved safe are checked as the program runs, and stop it if they fail.
+generated factories of three stations. Those include `--gain`, `--max-pause`, both options for
+silences, rows out of order, fractions of a second, each form of time, and zones whose clocks change
+during a shift. The built program also has to find and advise the slow arm in a simulated line of
+eight, to see past a pause before every part with `--max-pause`, and to warn when that line's log
+loses its seconds. Nothing checks Gain against what a real arm adds. Indexes and sums that aren't
+proved safe are checked as the program runs, and stop it if they fail.
 
 The whole log is held in memory. A simulated year of eight arms, 11 million rows, took 0.9 GB, and
-9 seconds for the report or 7 for CSV. `--gain` adds about 2 seconds.
+9 seconds for the report or 7 for CSV. `--gain` adds about 2 seconds, and `--max-pause` about 1.

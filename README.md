@@ -153,45 +153,61 @@ In CSV, each row also gets `arms`, `limiting`, `saved`, `next_limit` and `advice
 option but `--format timeline`.
 
 ## What's proved and what's tested
-These are proved, for any schedule, rows and options once they've been read:
-- A station's rows are put in order of time, and its state at each second is the one that they give
-  under the rules in Input. What `--max-silence` drops is unlogged, and so is the time after its
-  last row that `--logged-until` doesn't cover.
-- Putting them in order refuses a log exactly when a station's rows are out of order and give it two
-  states at one time.
+The rules below are proved for any schedule, rows and options, once those have been read. Two limits
+apply to all of them:
+- **They take the log at its word.** If a logger drops out without an `unlogged` row, the station
+  counts as keeping its state, and that casts no doubt on a leader, unless `--max-silence` drops the gap.
+- **They count whole seconds,** after the fraction is dropped from each time. A pause of 1.2 seconds
+  can then count as two, so it takes `--max-pause 2s` to be sure of covering it.
+
+The log:
+- A station's rows are put in order of time. That fails exactly when they were out of order and give
+  it two states at one time.
+- A station's state at each second is the one that its rows give, under the rules in Input. What
+  `--max-silence` drops is unlogged, and so is the time after its last row that `--logged-until`
+  doesn't cover.
 - A log is suspected of lost seconds exactly when all its times are whole minutes, and a station has
-  two states at one of them. In any other log of whole minutes, no row is overruled by a later one
-  in its minute.
-- A station that's waiting, blocked or unlogged is never the bottleneck or a runner-up at that
-  second. Nor is one that's been silent for longer than `--max-silence`, or whose log has ended.
-- The bottleneck is exactly the active station, or the stations that tie, with the longest stretch.
+  two states at one of them. So if a log of whole minutes isn't suspected, no row in it is overruled by
+  another in the same minute.
+
+The bottleneck:
+- At each second, it's exactly the active station with the longest stretch, or all that tie for that.
 - A stretch's length is the number of its active, scheduled seconds. It ends exactly at a pause that's
   longer than `--max-pause`, or without that option, at any pause.
+- A station is never the bottleneck or a runner-up while it's waiting, blocked or unlogged. That
+  includes a gap that `--max-silence` drops, and the time after its log has ended.
+
+The totals:
 - Each scheduled second is counted once in the first section, and once each in those for its
   product, its shift and the two together. No other section counts it, and none counts a break.
 - In every section, a station's six states add up to the scheduled time, and each total is the
   number of that section's seconds that it spent in that state. So `--max-pause` changes none of them.
-- The ranking has every station, in order of bottleneck time. A tie lists exactly the stations with
-  the most, a station that's named alone has more than any other, and nobody is named only when no
-  station has any.
-- A section's leader is judged beyond doubt exactly when its least is more than every other
-  station's most. It would then still lead alone under the same `--max-pause`, whatever each station
-  did in each unlogged second.
-- Where no scheduled second is unlogged, no leader is doubted, by bottleneck time or by Saved.
-- With `--gain`, every section's Limiting, Saved and next limits follow the rule above.
+
+The leader:
+- The ranking has every station, in order of bottleneck time. A section names exactly those with the
+  most, and nobody only when no station has any.
+- A sole leader is named without doubt exactly when its least is more than every other station's
+  most. It would then still lead alone under the same `--max-pause`, whatever each station did in each
+  unlogged second.
+- If no second of the whole schedule is unlogged, no leader is doubted, by bottleneck time or by Saved.
+
+With `--gain`:
+- Every section's Limiting, Saved and next limits follow the rule in "What one more arm would gain".
 - A station's Saved is never more than half the time that it spent working as the bottleneck in that
   section, nor more than any other station was logged as waiting or blocked meanwhile.
 - The third table has every station, in order of Saved. The advice names exactly those with the most,
   and nobody only when every Saved is 0.
-- A station is advised alone and beyond doubt exactly when it leads, and its least Saved is more than
-  every other station's most. It would then still save the most, alone, under the same `--max-pause`,
-  whatever each station did in each unlogged second.
+- A sole leader is advised without doubt exactly when its least Saved is more than every other
+  station's most. It would then still save the most, alone, under the same `--max-pause`, whatever each
+  station did in each unlogged second.
 
 The proofs begin after the text is parsed, and end at the totals and verdicts, before they're worded.
 These are only tested:
 - reading files, times, arms and options, and refusing a mistake with its file and line
+- that `working`, `down` and `changeover` all count as active
 - handing each proved step's result to the next
-- telling Sole from Shifting, Runner-up, Lost, Held up, Rank, Share and the times above the tables
+- telling Sole from Shifting
+- Runner-up, Lost, Held up, Rank, Share and the times above the tables
 - Gain, the order of ties in the third table, and that `arms` changes nothing without `--gain`
 - giving the warning when lost seconds are suspected, whatever the format and the options
 - the other warnings, the timeline, and handing the right totals and verdict to each part that's

@@ -47,3 +47,50 @@ logs close with `unlogged`.
    states.csv has a lone `"` in two rows, CSV makes that one long cell. Losing `06:05,A,waiting` and
    `06:05,B,working` that way gave the advice to A, which worked for 5 minutes to B's 55, with no
    warning. Only a file that's typed by hand, or written without escaping, would have this.
+
+## 2027-01-08, a second review, of 731433a
+**No bug found.** The code is the same as above, so this one looked elsewhere.
+
+### What was tried
+- The advice against what an arm really adds, on 100 simulated lines of five stations with buffers,
+  over four hours. With room for 1 or 5 parts, all 50 were advised rightly, with and without `--gain`.
+  For larger buffers, see 8 below.
+- 1,200 random factories of up to 12 stations. The text report's three tables and its advice on gain
+  agreed with the CSV. The totals stayed the same with every row doubled, with shifts, breaks and runs
+  split and shuffled, with the line mirrored, and with time run backwards.
+- Options before the folder or given twice, odd folder names and zones, an empty environment, and a
+  closed or full standard error.
+- CR line ends, padding, `sep=,`, stray blank rows and mixed separators in a header. Each was read as
+  NOTES.md says, or refused with its line. Also 21 product names that look like formulas or numbers,
+  and states.csv replaced over and over during 60 runs.
+- Size: 2 million rows that were newest first, shuffled, or quoted with Danish names and dates, the
+  timeline of such a log, and 5,000 shift names with 100,000 breaks. The slowest took 10 s.
+
+### For the owner to decide
+These go on from the seven above, with the same line and shift. The likeliest to hurt comes first.
+
+8. **While a large buffer fills, the faster station ahead of it gets the arm.** A takes 30 s a part
+   and B 60 s, with room for 60 parts between them. So A works all hour, and B from 06:00:30. The
+   report says "One more arm should help most at A", with 100.0% to B's 0.0%, though only an arm at B
+   adds output. `--gain` advises A too, for 0.8%. In the simulation, the advice was wrong on 7 of 25
+   lines with buffers of 50 (8 with `--gain`), and on 19 of 25 with buffers of 1,000. That's the
+   spec's method, but README.md mentions buffers only under `--gain`. Should the report warn when a
+   later station was active nearly all the time too?
+9. **Sorting a log that was refused as out of order can reverse the advice.** Every 30 s, A logs
+   `waiting` and then `working` in the same second, and B works for 10 s. Oldest first, A is advised,
+   with 100.0%. Newest first, the log is refused with "put this station's rows in order". Sort that by
+   time, as a spreadsheet does, and each pair stays backwards. B is then advised, and A has 0.8%, with
+   no warning. Should the message say to reverse the rows, and not to sort them?
+10. **A break with the wrong date is dropped without a word.** A works until 06:20 and from 06:50 to
+    06:55, and B logs `down` over lunch, from 06:20 to 06:50. Otherwise both wait. With that break, A
+    is advised. With its year typed as 2026, B is, for its lunch. And a break whose end has the next
+    day's date silently removes the whole evening shift. Should a break that touches no shift, or
+    covers a whole one, get a warning?
+11. **Without `--gain`, the headline can advise a station where an arm is of no use.** If B is `down`
+    all hour, and A is blocked from 06:10, it says "One more arm should help most at B". Only the
+    section below says that B was down. An oven with 0 arms that's always `working` is advised too.
+    With `--gain`, that oven hides every other station, and nobody is advised.
+12. **Two small things about names.** The guard against formulas can put its `'` inside a name, so
+    the product `Plade;-A` is `Plade;'-A` in CSV, where README.md says that it goes before the name.
+    And `Hinge 40` with a no-break space is another product than with a plain one, so two sections
+    get what looks like the same title.

@@ -7,8 +7,8 @@ import ./factories {
 import ./model { Calendar, Case }
 import ./model_input { File, Order, Style, files_of, log_of, options_of }
 import ./model_output {
-  expected_text, expected_timeline, expected_totals, expected_warnings, lost_seconds_warning,
-  without_padding, without_quotes,
+  buffer_warning, expected_text, expected_timeline, expected_totals, expected_warnings,
+  lost_seconds_warning, without_padding, without_quotes,
 }
 
 const line_csv: Str = embed "../example/line.csv"
@@ -35,6 +35,10 @@ fn with_example(scene: fn()) {
 
 fn refusal(exit_code: u8, message: Str) -> CommandResult {
   CommandResult { exit_code, stderr: "bottleneck: {message}\n" }
+}
+
+fn warning_lines(warnings: [Text]) -> Text {
+  warnings.map(warning => "bottleneck: warning: {warning}\n").join("")
 }
 
 test "the example gives its report" with scenarios {
@@ -158,6 +162,7 @@ fn write_dropout(load_starts: Str, load_stops: Str) {
 test "a lead that comes from a rival's one-second dropout is doubted" with scenarios {
   with_example(() => {
     write_dropout("06:10", "06:50")
+    warning = buffer_warning("Weld", "Load", "100.0%")
     section = """
       Main bottleneck: Load, though the unlogged time could hide another.
       Scheduled 60:00, of which 0:00 had no bottleneck.
@@ -174,6 +179,7 @@ test "a lead that comes from a rival's one-second dropout is doubted" with scena
     stdout = """
       Shifting bottleneck report. Times are minutes:seconds.
       Load leads, but too much is unlogged to be sure that an arm belongs there.
+      Warning: {warning}
 
       == All products and shifts ==
       {section}
@@ -188,14 +194,14 @@ test "a lead that comes from a rival's one-second dropout is doubted" with scena
       {section}
 
       """
-    expect run_command("in") == CommandResult { stdout }
+    expect run_command("in") == CommandResult { stdout, stderr: warning_lines([warning]) }
   })
 }
 
 // Returns the advice, and then the line that names the main bottleneck in each section.
-fn verdict_lines(command: Str) -> List<Text> {
+fn verdict_lines(command: Str, warnings: [Text] = []) -> List<Text> {
   outcome = run_command(command)
-  expect outcome.exit_code == 0 and outcome.stderr == ""
+  expect outcome.exit_code == 0 and outcome.stderr == warning_lines(warnings)
   lines = outcome.stdout.lines().map(line => "{line}")
   [lines[1]] + lines.filter(line => line.starts_with("Main bottleneck: "))
 }
@@ -227,7 +233,8 @@ test "a dropout in one shift casts doubt on another that's fully logged" with sc
         Day,2027-01-04 06:30,2027-01-04 07:00
         """,
     )
-    expect verdict_lines("in") == doubtfully("Load", sections: 6)
+    expect verdict_lines("in", [buffer_warning("Weld", "Load", "100.0%")])
+      == doubtfully("Load", sections: 6)
   })
 }
 
@@ -309,7 +316,7 @@ fn whole_report(advice: Str, warnings: [Text], section: Str) -> CommandResult {
     stdout: "Shifting bottleneck report. Times are minutes:seconds.\n{advice}\n"
       + warnings.map(warning => "Warning: {warning}\n").join("")
       + titles.map(title => "\n== {title} ==\n{section}\n").join(""),
-    stderr: warnings.map(warning => "bottleneck: warning: {warning}\n").join(""),
+    stderr: warning_lines(warnings),
   }
 }
 
@@ -1041,6 +1048,112 @@ test "a --max-pause that's under a second, or can't be read, is a wrong option" 
   })
 }
 
+test "a busy station after the advised one is warned of, except in the timeline" with scenarios {
+  with_example(() => {
+    write_hour(
+      ["Weld", "Pack"],
+      [
+        "06:00,Weld,working", "06:00,Pack,waiting", "06:00:30,Pack,working", "07:00,Weld,unlogged",
+        "07:00,Pack,unlogged",
+      ],
+    )
+    warning = buffer_warning("Pack", "Weld", "99.2%")
+    section = """
+      Main bottleneck: Weld.
+      Scheduled 60:00, of which 0:00 had no bottleneck.
+
+      Station  Rank  Bottleneck   Share   Sole  Shifting  Runner-up
+      Weld        1       60:00  100.0%  60:00      0:00       0:00
+      Pack        -        0:00    0.0%   0:00      0:00       0:00
+
+      Station  Working  Waiting  Blocked  Down  Changeover  Unlogged  |  Lost  Held up
+      Weld       60:00     0:00     0:00  0:00        0:00      0:00  |  0:00     0:00
+      Pack       59:30     0:30     0:00  0:00        0:00      0:00  |  0:30     0:30
+      """
+    expect run_command("in")
+      == whole_report("One more arm should help most at Weld.", [warning], section)
+    expect run_command("in --format csv").stderr == warning_lines([warning])
+    expect run_command("in --format timeline").stderr == ""
+  })
+}
+
+test "the warning of a buffer goes by --gain's advice, and names the first that ties"
+    with scenarios {
+  with_example(() => {
+    write_hour(
+      [],
+      [
+        "06:00,Load,working", "06:33:20,Load,blocked", "06:33:21,Load,working",
+        "06:50,Load,blocked",
+        "06:55,Load,working", "07:00,Load,unlogged", "06:00,Weld,waiting", "06:33:20,Weld,working",
+        "07:00,Weld,unlogged", "06:00,Drill,waiting", "06:00:10,Drill,working", "06:25,Drill,down",
+        "06:30,Drill,working", "06:31:40,Drill,waiting", "06:35,Drill,working",
+        "06:50,Drill,waiting",
+        "06:52:30,Drill,working", "07:00,Drill,unlogged", "06:00,Pack,waiting",
+        "06:03:20,Pack,working", "06:30,Pack,waiting", "06:31:40,Pack,working",
+        "06:45,Pack,waiting",
+        "06:46,Pack,working", "07:00,Pack,unlogged",
+      ],
+    )
+    write_file("in/line.csv", "station,arms\nLoad,0\nWeld,1\nDrill,1\nPack,1\n")
+    advice = "One more arm should help most at Weld, for about 1.7% more output."
+    section = """
+      Main bottleneck: Load.
+      Scheduled 60:00, of which 0:00 had no bottleneck.
+
+      Station  Rank  Bottleneck  Share   Sole  Shifting  Runner-up
+      Load        1       33:20  55.6%  33:20      0:00       0:00
+      Weld        2       26:40  44.4%  26:40      0:00       0:00
+      Drill       -        0:00   0.0%   0:00      0:00       0:00
+      Pack        -        0:00   0.0%   0:00      0:00       0:00
+
+      Station  Working  Waiting  Blocked  Down  Changeover  Unlogged  |   Lost  Held up
+      Load       54:59     0:00     5:01  0:00        0:00      0:00  |   5:01     5:01
+      Weld       26:40    33:20     0:00  0:00        0:00      0:00  |  33:20    33:20
+      Drill      49:00     6:00     0:00  5:00        0:00      0:00  |  11:00     6:00
+      Pack       54:00     6:00     0:00  0:00        0:00      0:00  |   6:00     6:00
+
+      Station  Arms  Limiting  Saved  Gain  Next limit
+      Weld        1     26:40   1:00  1.7%        Pack
+      Load        0     33:20   0:00  0.0%           -
+      Drill       1      0:00   0:00  0.0%           -
+      Pack        1      0:00   0:00  0.0%           -
+      {advice}
+      """
+    expect run_command("in --gain")
+      == whole_report(advice, [buffer_warning("Drill", "Weld", "90.0%")], section)
+    expect verdict_lines("in", [buffer_warning("Drill", "Load", "90.0%")]) == plainly("Load")
+  })
+}
+
+// Each break also comes within a second of touching no shift, or of covering a whole one.
+test "a busy earlier station, or a later one that only rounds to 90%, is no sign" with scenarios {
+  with_example(() => {
+    write_hour(
+      ["Load", "Weld", "Pack"],
+      [
+        "06:00,Load,working", "06:00,Weld,working", "06:00,Pack,waiting", "06:05:02,Pack,working",
+        "06:58:20,Load,blocked", "07:00,Load,unlogged", "07:00,Weld,unlogged",
+        "07:00,Pack,unlogged",
+      ],
+    )
+    shifts = """
+      shift,start,end
+      Day,2027-01-04 06:00:00,2027-01-04 06:50:01
+      Evening,2027-01-04 06:50:01,2027-01-04 07:00:00
+      """
+    breaks = """
+      break,start,end
+      Early,2027-01-04 05:30:00,2027-01-04 06:00:01
+      Repair,2027-01-04 06:50:01,2027-01-04 06:59:59
+      """
+    write_file("in/shifts.csv", shifts)
+    write_file("in/breaks.csv", breaks)
+    expect verdict_lines("in") == plainly("Weld") + List.filled(2, "Main bottleneck: Weld.")
+    expect run_command("in").stdout.contains("Pack       45:00     5:01     0:00  0:00")
+  })
+}
+
 fn with_files(files: [File], scene: fn()) {
   scenarios.run(main, autostart: false, scene: () => {
     for file in files { write_file("in/{file.name}", file.text()) }
@@ -1050,9 +1163,8 @@ fn with_files(files: [File], scene: fn()) {
 
 fn printed(case: Case, style: Style, format: Str) -> Text {
   outcome = run_command("in{options_of(case, style)} {format}")
-  warnings =
-    expected_warnings(case, log_of(case, style)).map(warning => "bottleneck: warning: {warning}\n")
-  expect outcome.stderr == warnings.join("") and outcome.exit_code == 0
+  warnings = expected_warnings(case, log_of(case, style))
+  expect outcome.stderr == warning_lines(warnings) and outcome.exit_code == 0
   outcome.stdout
 }
 

@@ -130,6 +130,11 @@ pub const lost_seconds_warning: Str = "Every time in states.csv is a whole minut
   + "has two states in the same minute, so the ranking may be wrong. "
   + "If a spreadsheet dropped the seconds, use the logger's own file."
 
+pub fn buffer_warning(later: Str, advised: Str, share: Str) -> Text {
+  "{later} comes after {advised}, and was active for {share} of the scheduled time. "
+    + "If parts piled up between them, the limit may be {later}."
+}
+
 pub fn expected_warnings(case: Case, log: [LogRow]) -> List<Text> {
   var warnings = [0, 1, 2].flat_map(station => warnings_of(case, station))
   if case.has_lost_seconds(log) { warnings.insert(0, lost_seconds_warning) }

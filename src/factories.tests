@@ -94,3 +94,33 @@ pub fn with_pauses(case: Case, pauses: Pauses) -> Case {
   extra = if pauses.is_almost_more { case.tick_seconds - 1 } else { 0 }
   Case { ..case, max_pause: pauses.max_ticks * case.tick_seconds + extra }
 }
+
+// Each station works for all but a few of 20 ticks, so it's often active for just about 90%.
+pub data Lapse { station: Station, tick: u8, mark: Mark }
+
+pub fn busy_ticks(lapses: [Lapse]) -> List<Tick> {
+  tick = Tick { shift: :a, is_break: false, product: :a, marks: [some(Mark.working); 3] }
+  var ticks = List.filled(20, tick)
+  for lapse in lapses { ticks[lapse.tick % 20].marks[lapse.station] = lapse.mark }
+  ticks + [Tick { ..tick, shift: none, marks: [some(Mark.unlogged); 3] }]
+}
+
+// How many ticks a station takes for each part.
+pub type Cycle = Int where 1 <= it <= 5
+
+// A line that starts empty, and whose buffers never fill up.
+pub fn buffered_ticks(cycles: [Cycle; 3]) -> List<Tick> {
+  tick = Tick { shift: :a, is_break: false, product: :a, marks: [some(Mark.waiting); 3] }
+  var ticks = List.filled(120, tick), free_at = [0, 0, 0]
+  while free_at[0] < ticks.size {
+    var arrival = 0
+    for station, cycle in cycles {
+      start = max(arrival, free_at[station])
+      arrival = start + cycle
+      free_at[station] = arrival
+      for now in start..min(arrival, ticks.size) { ticks[now].marks[station] = :working }
+    }
+  }
+
+  ticks + [Tick { ..tick, shift: none, marks: [some(Mark.unlogged); 3] }]
+}

@@ -1163,7 +1163,7 @@ fn with_files(files: [File], scene: fn()) {
 
 fn printed(case: Case, style: Style, format: Str) -> Text {
   outcome = run_command("in{options_of(case, style)} {format}")
-  warnings = expected_warnings(case, log_of(case, style))
+  warnings = expected_warnings(case, log_of(case, style), format.contains("timeline"))
   expect outcome.stderr == warning_lines(warnings) and outcome.exit_code == 0
   outcome.stdout
 }

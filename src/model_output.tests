@@ -3,7 +3,7 @@ import csv
 import ./model {
   Case, Column, LogRow, Scheduled, Scope, Section, is_beyond_doubt, leaders_at, runners_up_at,
 }
-import ./model_gain { advice_in, arms_of, saving_in }
+import ./model_gain { advice_in, arms_of, saving_in, top_savers }
 
 // They aren't in the alphabet's order, so that sorting by name would show.
 pub const stations: List<Text> = ["Weld", "Måling", "Load"]
@@ -135,9 +135,29 @@ pub fn buffer_warning(later: Str, advised: Str, share: Str) -> Text {
     + "If parts piled up between them, the limit may be {later}."
 }
 
-pub fn expected_warnings(case: Case, log: [LogRow]) -> List<Text> {
+fn expected_buffer_warning(case: Case) -> Text? {
+  first = case.sections()[0]
+  named = if case.shows_gain {
+    top_savers(case, case.scheduled(), first.scope)
+  } else {
+    leaders_of(first)
+  }
+
+  [advised] = named else return none
+  scheduled = first.seconds(0, :scheduled)
+  active = [0, 1, 2].map(station => {
+    [Column.working, :down, :changeover].sum(column => first.seconds(station, column))
+  })
+
+  busy = [0, 1, 2].filter(station => station > advised and active[station] * 100 >= scheduled * 90)
+  later = try busy.sorted_by(station => (-active[station], station)).first()
+  buffer_warning(stations[later], stations[advised], percent(active[later], scheduled))
+}
+
+pub fn expected_warnings(case: Case, log: [LogRow], is_timeline: Bool = false) -> List<Text> {
   var warnings = [0, 1, 2].flat_map(station => warnings_of(case, station))
   if case.has_lost_seconds(log) { warnings.insert(0, lost_seconds_warning) }
+  if not is_timeline and expected_buffer_warning(case) is some(last) { warnings.push(last) }
   warnings
 }
 

@@ -1,6 +1,7 @@
 // Compares the whole program, from CSV text to its report, with the model.
 import ./factories {
-  ArmCount, Factory, Pauses, Silences, ticks_of, with_gain, with_pauses, with_silences,
+  ArmCount, Cycle, Factory, Lapse, Pauses, Silences, buffered_ticks, busy_ticks, ticks_of,
+  with_gain, with_pauses, with_silences,
 }
 import ./model { Case, Mark, Tick, guessed, sole_leader }
 import ./model_gain { top_savers }
@@ -39,12 +40,15 @@ fn expect_model(case: Case) {
     return
   }
 
-  expect without_quotes(report_on(case, :csv).text) == expected_totals(case)
-  expect without_quotes(report_on(case, :timeline).text) == expected_timeline(case)
+  totals = report_on(case, :csv)
+  timeline = report_on(case, :timeline)
   made = report_on(case, :text)
   log = log_of(case, Style {})
+  expect without_quotes(totals.text) == expected_totals(case)
+  expect without_quotes(timeline.text) == expected_timeline(case)
   expect without_padding(made.text) == expected_text(case, log)
-  expect made.warnings == expected_warnings(case, log)
+  expect made.warnings == expected_warnings(case, log) and totals.warnings == made.warnings
+  expect timeline.warnings == expected_warnings(case, log, is_timeline: true)
 }
 
 test "any schedule matches the model" (ticks: List<Tick>) { expect_model(Case { ticks }) }
@@ -182,4 +186,19 @@ test "--max-pause changes no time in any state, and no Lost time" (
   times = state_times(case)
   expect times[0] == "working,waiting,blocked,down,changeover,unlogged,lost"
   expect state_times(with_pauses(case, pauses)) == times
+}
+
+test "a line that's nearly always busy matches the model" (lapses: [Lapse; 8], shows_gain: Bool) {
+  expect_model(Case { ticks: busy_ticks(lapses), tick_seconds: 7, shows_gain })
+}
+
+test "while buffers fill, only the slowest station is advised without a warning" (
+  cycles: [Cycle; 3],
+  shows_gain: Bool,
+) {
+  made = report_on(Case { ticks: buffered_ticks(cycles), shows_gain }, :text)
+  advised = stations.find_where(name => made.text.lines()[1].contains(name)) else return
+  if cycles.any(cycle => cycle > cycles[advised]) {
+    expect made.warnings.any(warning => warning.contains("If parts piled up"))
+  }
 }

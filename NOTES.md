@@ -17,6 +17,7 @@
 11. A station that `--gain` advises alone, with no word of doubt, would still save the most, alone, under the same `--max-pause`, whatever happened in the unlogged seconds.
 12. Without `--gain`, the column `arms` changes no output and no exit code, whatever it holds.
 13. `--max-pause` never changes a station's time in any state, or its Lost time.
+14. The warning that parts may have piled up is given exactly when the first section's advice names one station, and a later one was active for at least 90% of the scheduled time. It comes last, for text and CSV but not the timeline, and changes no advice, number or exit code.
 
 ## Other rules
 - A stretch is judged by all its active, scheduled seconds, and not by how long it has run so far. A change of shift or product doesn't end it, but without `--max-pause`, one unlogged second does.

@@ -88,6 +88,22 @@ four files make no difference. The warning changes no advice, verdict, number or
 The log can't show for certain that it lost its seconds. One in which even one time kept its seconds
 gets no such warning.
 
+## When parts may have piled up
+While a buffer fills, the faster station ahead of it never stops, so it can be advised though only an
+arm at the slower one adds output. The text and CSV formats give a warning, after any other, when both
+of these are true of the first section:
+- Its advice names one station, doubted or not. With `--gain`, that's the advice on gain.
+- A later station on the line was active for at least 90% of the scheduled time, before rounding.
+
+It names the most active later station, or the earliest of those that tie, and changes no advice,
+number or exit code.
+
+**The log can't show a buffer, so this is only a hint.** A well-balanced line can get the warning
+though no parts piled up. A buffer goes unnoticed if the station after it was active for less than
+90%, as when it filled during just one product or shift, or that station's logger was off. And if
+several later stations were busy, the one that's named needn't be the slowest. Look at where the parts
+lie before you place the arm.
+
 ## When the leader is doubted
 The ranking and its leader come from the logged times. Even a short dropout can change the ranking,
 because one unlogged second can cut a stretch in two, and a rival's may then be the longest. So every
@@ -201,6 +217,11 @@ With `--gain`:
   station's most. It would then still save the most, alone, under the same `--max-pause`, whatever each
   station did in each unlogged second.
 
+The warnings:
+- There's a warning that parts may have piled up exactly when the advice names one station, and a later
+  one was active for at least 90% of the scheduled time. The station that's chosen for it is the most
+  active later one, or the earliest of those that tie.
+
 The proofs begin after the text is parsed, and end at the totals and verdicts, before they're worded.
 These are only tested:
 - reading files, times, arms and options, and refusing a mistake with its file and line
@@ -210,6 +231,8 @@ These are only tested:
 - Runner-up, Lost, Held up, Rank, Share and the times above the tables
 - Gain, the order of ties in the third table, and that `arms` changes nothing without `--gain`
 - giving the warning when lost seconds are suspected, whatever the format and the options
+- that the warning of piled-up parts goes by the first section, is worded rightly, comes last and
+  changes nothing else
 - the other warnings, the timeline, and handing the right totals and verdict to each part that's
   printed
 

@@ -2,6 +2,7 @@
 import csv
 import zone { Zone }
 import ./analysis { Analysis, analyze }
+import ./buffers
 import ./csv_report
 import ./gain { estimates_of }
 import ./lost_seconds
@@ -13,6 +14,7 @@ import ./silences { Trust }
 import ./state_log
 import ./states { Change, History, is_in_order, state_at }
 import ./text_report
+import ./verdict { verdicts_of }
 
 pub data Sheets { line: Sheet, shifts: Sheet, breaks: Sheet, runs: Sheet, states: Sheet }
 
@@ -112,9 +114,15 @@ pub fn make(sheets: Sheets, settings: Settings) -> Report {
   text = match settings.format {
     :text | :csv => {
       sections = sections_of(analysis)
+      verdicts = verdicts_of(analysis.grid, sections)
       estimates = arms.map(counts => estimates_of(analysis.grid, sections, counts))
+      advice = if estimates is some(found) { found[0].advice } else { verdicts[0] }
+      if buffers.warning(advice, sections[0].summary, stations) is some(warning) {
+        warnings.push(warning)
+      }
+
       if settings.format is :text {
-        text_report.render(analysis.grid, sections, estimates, stations, warnings)
+        text_report.render(sections, verdicts, estimates, stations, warnings)
       } else {
         csv_report.totals(sections, estimates, stations, style)
       }

@@ -20,6 +20,8 @@ pub data Tally {
 
 pub fn Tally.bottleneck(self) -> Int { @sole + @shifting }
 
+pub fn Tally.active(self) -> Int { @working + @down + @changeover }
+
 pub fn Tally.lost(self) -> Int { @waiting + @blocked + @down + @changeover }
 
 pub spec fn Tally.seconds_in(self, state: State) -> Int {

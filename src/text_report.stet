@@ -3,12 +3,11 @@ import printf
 import unicode
 import ./gain { Estimate, Saving }
 import ./local_time { minutes }
-import ./roles { Grid }
 import ./sections { Scope, Section }
 import ./summary { Summary }
-import ./verdict { Verdict, verdicts_of }
+import ./verdict { Verdict }
 
-fn percent(seconds: Int, whole: Int) -> Text {
+pub fn percent(seconds: Int, whole: Int) -> Text {
   tenths = seconds.mul_div(1000, whole, :half_up) else panic("a section has scheduled time")
   "{tenths / 10}.{tenths % 10}%"
 }
@@ -168,15 +167,15 @@ fn gain_text(estimate: Estimate, scheduled: Int, stations: [Text]) -> Text {
     + printable([gain_advice(estimate, scheduled, stations)])
 }
 
-// The first section has to be the one that covers everything. With --gain, each has an estimate.
+// The first section has to be the one that covers everything. Each has a verdict, and with --gain,
+// an estimate.
 pub fn render(
-  grid: Grid,
   sections: [Section],
+  verdicts: [Verdict],
   estimates: List<Estimate>?,
   stations: [Text],
   warnings: [Text],
 ) -> Text {
-  verdicts = verdicts_of(grid, sections)
   main_advice = match estimates {
     some(found) => gain_advice(found[0], sections[0].summary.scheduled, stations)
     none => advice(verdicts[0], stations)

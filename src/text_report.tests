@@ -1,10 +1,12 @@
 import ./fixtures { analysis_of }
 import ./gain { estimates_of }
 import ./sections { sections_of }
+import ./verdict { verdicts_of }
 
 fn report_on(stations: [Str], names: [Text]) -> Text {
   analysis = analysis_of("dddd", "", "", stations)
-  render(analysis.grid, sections_of(analysis), none, names, [])
+  sections = sections_of(analysis)
+  render(sections, verdicts_of(analysis.grid, sections), none, names, [])
 }
 
 fn advice_on(stations: [Str]) -> Text { report_on(stations, ["Load", "Weld"]).lines()[1] }
@@ -26,7 +28,8 @@ test "nor can a name in the advice on gain, or as a next limit" {
   analysis = analysis_of("dddd", "", "", ["####", ".###"])
   sections = sections_of(analysis)
   estimates = estimates_of(analysis.grid, sections, [1, 1])
-  text = render(analysis.grid, sections, estimates, ["a\u{1b}", "b\u{1b}"], [])
+  verdicts = verdicts_of(analysis.grid, sections)
+  text = render(sections, verdicts, estimates, ["a\u{1b}", "b\u{1b}"], [])
   expect not text.contains("\u{1b}")
   expect text.replace("\u{fffd}", "?").lines().last_items(3) == [
     "a?          1      0:04   0:01  33.3%          b?",

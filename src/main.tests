@@ -504,14 +504,19 @@ test "seconds in the other files don't hide the warning of lost seconds" with sc
   })
 }
 
+fn clash_refusal(line: Int, other_line: Int) -> CommandResult {
+  refusal(
+    1,
+    "states.csv, line {line}: line {other_line} has another state at the same time, and this "
+      + "station's rows are out of order. If the newest come first, reverse the rows, since sorting "
+      + "by time would leave these two backwards",
+  )
+}
+
 test "a log that's refused gets no warning of lost seconds" with scenarios {
   with_example(() => {
     write_minutes("06:10", whole_minute_log.reversed())
-    expect run_command("in") == refusal(
-      1,
-      "states.csv, line 5: line 4 has another state at the same time, "
-        + "so put this station's rows in order",
-    )
+    expect run_command("in") == clash_refusal(line: 5, other_line: 4)
     write_minutes("06:10", whole_minute_log)
     write_file("in/shifts.csv", "shift,start,end\n")
     expect run_command("in") == refusal(1, "shifts.csv, line 1: no time is scheduled")
@@ -1151,6 +1156,21 @@ test "a busy earlier station, or a later one that only rounds to 90%, is no sign
     write_file("in/breaks.csv", breaks)
     expect verdict_lines("in") == plainly("Weld") + List.filled(2, "Main bottleneck: Weld.")
     expect run_command("in").stdout.contains("Pack       45:00     5:01     0:00  0:00")
+  })
+}
+
+test "a newest-first log with two states in one second is told to reverse its rows" with scenarios {
+  with_example(() => {
+    write_minutes("06:02", [
+      "06:02:00,Pack,unlogged", "06:02:00,Weld,unlogged", "06:01:40,Pack,waiting",
+      "06:01:30,Pack,working", "06:01:30,Weld,working", "06:01:30,Weld,waiting",
+      "06:01:10,Pack,waiting", "06:01:00,Pack,working", "06:01:00,Weld,working",
+      "06:01:00,Weld,waiting", "06:00:40,Pack,waiting", "06:00:30,Pack,working",
+      "06:00:30,Weld,working", "06:00:30,Weld,waiting", "06:00:10,Pack,waiting",
+      "06:00:00,Pack,working", "06:00:00,Weld,working", "06:00:00,Weld,waiting",
+    ])
+    write_file("in/line.csv", "station\nWeld\nPack\n")
+    expect run_command("in") == clash_refusal(line: 19, other_line: 18)
   })
 }
 

@@ -30,7 +30,9 @@ test "the last change in a second has that second" {
 
 test "two states at one time are refused if the rows' order can't settle it" {
   expect weld_history(["03,Weld,down", "01,Weld,working", "01,Weld,waiting"])
-    == "f, line 4: line 3 has another state at the same time, so put this station's rows in order"
+    == "f, line 4: line 3 has another state at the same time, and this station's rows are out of "
+      + "order. If the newest come first, reverse the rows, since sorting by time would leave these "
+      + "two backwards"
 }
 
 test "an unknown station or state is refused" {

@@ -41,3 +41,25 @@ test "an unknown station or state is refused" {
     == `f, line 2: "idle" isn't one of the states: `
       + "working, waiting, blocked, down, changeover, unlogged"
 }
+
+// With so few, two rows often have the same time.
+type EarlySecond = Int where 0 <= it <= 5
+
+test "doing as the refusal of a newest-first log says gives the states that were logged" (
+  changes: List<(EarlySecond, State)>,
+) {
+  logged = changes.sorted_by(((second, _)) => second)
+  rows = logged.map(((second, state)) => "0{second},Weld,{state.name}")
+  exported = rows.reversed()
+  message = weld_history(exported.map(row => row[..]))
+  if not message.starts_with("f, line") { return }
+
+  // Unless they're told otherwise, people put rows in order by sorting them.
+  mended = if message.contains("reverse the rows") {
+    exported.reversed()
+  } else {
+    exported.sorted_by(row => row[..2])
+  }
+
+  expect weld_history(mended.map(row => row[..])) == weld_history(rows.map(row => row[..]))
+}

@@ -33,6 +33,11 @@ unlogged, so end its log with an `unlogged` row, or say how long the loggers ran
 `--logged-until "2027-01-04 15:00"`. If a logger can drop out without saying so, `--max-silence 30m`
 treats every longer gap between two rows as unlogged.
 
+If a station has two states at the same time, the later row wins, so its rows then have to be oldest
+first, or the log is refused. If the newest come first, reverse the rows. **Don't sort them by time,**
+which leaves each such pair backwards and can change the advice. A log that's already been sorted that
+way can't be recognized, and gets no warning, so go back to the logger's own file.
+
 ## Reading the report
 Scheduled time is the shifts less their breaks. Times are minutes:seconds.
 

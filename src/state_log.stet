@@ -56,7 +56,9 @@ fn put_in_order(edit entries: List<Entry>, sheet: Sheet) {
     if first.moment == second.moment and first.state != second.state {
       fail sheet.error(
         second.line,
-        "line {first.line} has another state at the same time, so put this station's rows in order",
+        "line {first.line} has another state at the same time, and this station's rows are out of "
+          + "order. If the newest come first, reverse the rows, since sorting by time would leave "
+          + "these two backwards",
       )
     }
   }

@@ -7,8 +7,8 @@ import ./factories {
 import ./model { Calendar, Case }
 import ./model_input { File, Order, Style, files_of, log_of, options_of }
 import ./model_output {
-  buffer_warning, expected_text, expected_timeline, expected_totals, expected_warnings,
-  lost_seconds_warning, without_padding, without_quotes,
+  break_warning, buffer_warning, expected_text, expected_timeline, expected_totals,
+  expected_warnings, lost_seconds_warning, without_padding, without_quotes,
 }
 
 const line_csv: Str = embed "../example/line.csv"
@@ -1171,6 +1171,89 @@ test "a newest-first log with two states in one second is told to reverse its ro
     ])
     write_file("in/line.csv", "station\nWeld\nPack\n")
     expect run_command("in") == clash_refusal(line: 19, other_line: 18)
+  })
+}
+
+test "a lunch in the wrong year is warned of, and still applies as written" with scenarios {
+  with_example(() => {
+    write_hour(
+      ["Weld", "Pack"],
+      [
+        "06:00,Weld,working", "06:00,Pack,waiting", "06:20,Weld,waiting", "06:20,Pack,down",
+        "06:50,Weld,working", "06:50,Pack,waiting", "06:55,Weld,waiting", "07:00,Weld,unlogged",
+        "07:00,Pack,unlogged",
+      ],
+    )
+    write_file("in/breaks.csv", "break,start,end\nLunch,2026-01-04 06:20:00,2026-01-04 06:50:00\n")
+    section = """
+      Main bottleneck: Pack.
+      For 30:00 of its time as the bottleneck, it was down or being changed over.
+      Scheduled 60:00, of which 5:00 had no bottleneck.
+
+      Station  Rank  Bottleneck  Share   Sole  Shifting  Runner-up
+      Pack        1       30:00  50.0%  30:00      0:00       0:00
+      Weld        2       25:00  41.7%  25:00      0:00       0:00
+
+      Station  Working  Waiting  Blocked   Down  Changeover  Unlogged  |   Lost  Held up
+      Weld       25:00    35:00     0:00   0:00        0:00      0:00  |  35:00     0:00
+      Pack        0:00    30:00     0:00  30:00        0:00      0:00  |  60:00    25:00
+      """
+    warning = break_warning(count: 1, first_line: 2)
+    expect run_command("in")
+      == whole_report("One more arm should help most at Pack.", [warning], section)
+  })
+}
+
+test "a break that swallows a shift counts, and so does one that ends as a shift starts"
+    with scenarios {
+  with_example(() => {
+    write_hour(
+      ["Weld", "Pack"],
+      [
+        "06:00,Weld,working", "06:00,Pack,working", "06:10,Weld,blocked", "06:10,Pack,waiting",
+        "06:15,Pack,working", "07:00,Weld,unlogged", "07:00,Pack,unlogged",
+      ],
+    )
+    shifts = """
+      shift,start,end
+      Day,2027-01-04 06:00:00,2027-01-04 06:30:00
+      Evening,2027-01-04 06:30:00,2027-01-04 07:00:00
+      """
+    breaks = """
+      break,start,end
+      Coffee,2027-01-04 06:11:40,2027-01-04 06:13:20
+      Lunch,2027-01-04 06:25:00,2027-01-05 06:30:00
+      Early,2027-01-04 05:30:00,2027-01-04 06:00:00
+      """
+    write_file("in/shifts.csv", shifts)
+    write_file("in/breaks.csv", breaks)
+    outcome = run_command("in --max-pause 2s --format timeline")
+    expect outcome.exit_code == 0
+    expect outcome.stderr == warning_lines([break_warning(count: 2, first_line: 3)])
+    expect outcome.stdout.lines()[2..] == [
+      "2027-01-04 06:10:00+01:00,2027-01-04 06:11:40+01:00,100,Hinge,Day,,",
+      "2027-01-04 06:13:20+01:00,2027-01-04 06:15:00+01:00,100,Hinge,Day,,",
+      "2027-01-04 06:15:00+01:00,2027-01-04 06:25:00+01:00,600,Hinge,Day,Pack,",
+    ]
+  })
+}
+
+test "breaks are warned of after lost seconds, and ahead of silences and buffers" with scenarios {
+  with_example(() => {
+    write_hour(
+      ["Load", "Weld", "Pack"],
+      [
+        "06:00,Load,waiting", "06:00,Load,working", "06:01,Weld,working", "07:00,Load,unlogged",
+        "07:00,Weld,unlogged",
+      ],
+    )
+    write_file("in/breaks.csv", "break,start,end\n\nTea,2027-01-04 07:00,2027-01-04 07:10\n")
+    expect run_command("in --format {each("text", "csv")}").stderr == warning_lines([
+      lost_seconds_warning,
+      break_warning(count: 1, first_line: 3),
+      "Pack has no rows, so all its time is unlogged.",
+      buffer_warning("Weld", "Load", "98.3%"),
+    ])
   })
 }
 

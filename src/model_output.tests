@@ -130,6 +130,11 @@ pub const lost_seconds_warning: Str = "Every time in states.csv is a whole minut
   + "has two states in the same minute, so the ranking may be wrong. "
   + "If a spreadsheet dropped the seconds, use the logger's own file."
 
+pub fn break_warning(count: Int, first_line: Int) -> Text {
+  "Check the dates of any break that touches no shift or covers a whole one. "
+    + "breaks.csv has {count}, first at line {first_line}."
+}
+
 pub fn buffer_warning(later: Str, advised: Str, share: Str) -> Text {
   "{later} comes after {advised}, and was active for {share} of the scheduled time. "
     + "If parts piled up between them, the limit may be {later}."

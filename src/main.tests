@@ -4,8 +4,8 @@ import server/scenarios { CommandResult, run_command, start_command, write_file 
 import ./factories {
   ArmCount, Factory, Pauses, Silences, ticks_of, with_gain, with_pauses, with_silences,
 }
-import ./model { Calendar, Case }
-import ./model_input { File, Order, Style, files_of, log_of, options_of }
+import ./model { Calendar, Case, Name, Tick }
+import ./model_input { File, Order, Style, files_of, written_of, options_of }
 import ./model_output {
   break_warning, buffer_warning, expected_text, expected_timeline, expected_totals,
   expected_warnings, lost_seconds_warning, without_padding, without_quotes,
@@ -1266,7 +1266,7 @@ fn with_files(files: [File], scene: fn()) {
 
 fn printed(case: Case, style: Style, format: Str) -> Text {
   outcome = run_command("in{options_of(case, style)} {format}")
-  warnings = expected_warnings(case, log_of(case, style), format.contains("timeline"))
+  warnings = expected_warnings(case, written_of(case, style), format.contains("timeline"))
   expect outcome.stderr == warning_lines(warnings) and outcome.exit_code == 0
   outcome.stdout
 }
@@ -1282,7 +1282,7 @@ test "the command matches the model, in any zone and however its files are writt
   case = Case { ..with_silences(ticks_of(factory), silences), calendar }
   style = Style { order, is_from_excel, seed }
   with_files(files_of(case, style), () => {
-    expect without_padding(printed(case, style, "")) == expected_text(case, log_of(case, style))
+    expect without_padding(printed(case, style, "")) == expected_text(case, written_of(case, style))
     expect without_quotes(printed(case, style, "--format timeline")) == expected_timeline(case)
     expect without_quotes(printed(case, style, "--format csv --semicolons"), separator: ';')
       == expected_totals(case)
@@ -1298,7 +1298,7 @@ test "--gain matches the model, with every other option" (
 ) with scenarios {
   case = with_gain(Case { ..with_silences(ticks_of(factory), silences), calendar }, arms)
   with_files(files_of(case, style), () => {
-    expect without_padding(printed(case, style, "")) == expected_text(case, log_of(case, style))
+    expect without_padding(printed(case, style, "")) == expected_text(case, written_of(case, style))
     expect without_quotes(printed(case, style, "--format csv --semicolons"), separator: ';')
       == expected_totals(case)
   })
@@ -1315,10 +1315,24 @@ test "--max-pause matches the model, in every format and with every other option
   plain = with_pauses(Case { ..with_silences(ticks_of(factory), silences), calendar }, pauses)
   case = if arms is none { plain } else { with_gain(plain, arms) }
   with_files(files_of(case, style), () => {
-    expect without_padding(printed(case, style, "")) == expected_text(case, log_of(case, style))
+    expect without_padding(printed(case, style, "")) == expected_text(case, written_of(case, style))
     expect without_quotes(printed(plain, style, "--format timeline")) == expected_timeline(plain)
     expect without_quotes(printed(case, style, "--format csv --semicolons"), separator: ';')
       == expected_totals(case)
+  })
+}
+
+test "any shifts and breaks get the model's warnings, in any order and every format" (
+  plan: [(Name?, Bool); 12],
+  style: Style,
+) with scenarios {
+  ticks = plan.map(((shift, is_break)) => Tick { shift, is_break, product: none, marks: [none; 3] })
+  case = Case { ticks }
+  if case.scheduled().is_empty() { return }
+  with_files(files_of(case, style), () => {
+    expect without_padding(printed(case, style, "")) == expected_text(case, written_of(case, style))
+    expect without_quotes(printed(case, style, "--format timeline")) == expected_timeline(case)
+    expect without_quotes(printed(case, style, "--format csv")) == expected_totals(case)
   })
 }
 

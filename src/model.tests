@@ -58,6 +58,19 @@ pub fn Case.time_at(self, tick: Int) -> Text {
 // A row of states.csv. A tick may have several for one station, and the last gives its mark.
 pub data LogRow { tick: Int, fraction: Text, station: Int, mark: Mark }
 
+// A row of shifts.csv, breaks.csv or runs.csv. Its start and end are ticks.
+pub data PlanRow { name: Name, start: Int, end: Int }
+
+// The rows that the warnings depend on. The breaks are in their file's order.
+pub data Written { log: List<LogRow>, shifts: List<PlanRow>, breaks: List<PlanRow> }
+
+pub fn Written.is_misplaced(self, row: PlanRow) -> Bool {
+  ticks = List.filled_by(row.end - row.start, offset => row.start + offset)
+  shared = @shifts.map(shift => (shift, ticks.count(now => shift.start <= now < shift.end)))
+  shared.all(((_, count)) => count == 0)
+    or shared.any(((shift, count)) => count == shift.end - shift.start)
+}
+
 pub fn Case.has_lost_seconds(self, log: [LogRow]) -> Bool {
   log.all(row => @calendar.local_time(@second_at(row.tick)).ends_with(":00"))
     and log.any(row => log.any(other => {

@@ -1,7 +1,7 @@
 // Writes a case's five files, in any of the ways that shouldn't change its report.
 import random
 import unicode
-import ./model { Case, LogRow, Mark, Name, Tick }
+import ./model { Case, LogRow, Mark, Name, PlanRow, Tick, Written }
 import ./model_output { stations }
 
 pub type Order = by_time | by_station | newest_first | shuffled
@@ -78,7 +78,7 @@ fn Writer.line(edit self) -> File {
   @file("line.csv", ["station", "arms"], rows)
 }
 
-fn Writer.reorder(edit self, edit rows: List<List<Text>>) {
+fn Writer.reorder<T>(edit self, edit rows: List<T>) {
   match @style.order {
     :by_time | :by_station => {}
     :newest_first => rows.reverse()
@@ -87,17 +87,26 @@ fn Writer.reorder(edit self, edit rows: List<List<Text>>) {
 }
 
 // Joins the ticks that have the same name into one row.
-fn Writer.spans(edit self, name: Str, column: Str, name_of: fn(Tick) -> Name?) -> File {
+fn Writer.plan(edit self, name_of: fn(Tick) -> Name?) -> List<PlanRow> {
   names = @case.ticks.map(name_of)
-  var rows = List<List<Text>>(), start = 0
+  var rows = List<PlanRow>(), start = 0
   for now, found in names {
     end = now + 1
     if end < names.size and names[end] == found { continue }
-    if found is some(held) { rows.push([held.name, @any_time(start), @any_time(end)]) }
+    if found is some(name) { rows.push(PlanRow { name, start, end }) }
     start = end
   }
 
   @reorder(edit rows)
+  rows
+}
+
+fn Writer.spans(edit self, name: Str, column: Str, plan: [PlanRow]) -> File {
+  var rows = List<List<Text>>()
+  for row in plan {
+    rows.push([row.name.name, @any_time(row.start), @any_time(row.end)])
+  }
+
   @file(name, [column, "start", "end"], rows)
 }
 
@@ -131,9 +140,9 @@ fn Writer.log(edit self) -> List<LogRow> {
   rows
 }
 
-fn Writer.states(edit self) -> File {
+fn Writer.states(edit self, log: [LogRow]) -> File {
   var rows = List<List<Text>>()
-  for row in log_of(@case, @style) { rows.push(@state_row(row)) }
+  for row in log { rows.push(@state_row(row)) }
   @reorder(edit rows)
   @file("states.csv", ["time", "station", "state"], rows)
 }
@@ -142,20 +151,26 @@ fn writer_for(case: Case, style: Style) -> Writer {
   Writer { case, style, rng: random.new(style.seed else 0) }
 }
 
-// The rows that states.csv has in this style.
-pub fn log_of(case: Case, style: Style) -> List<LogRow> {
+// The rows that the files have in this style.
+pub fn written_of(case: Case, style: Style) -> Written {
   var writer = writer_for(case, style)
-  writer.log()
+  Written {
+    log: writer.log(),
+    shifts: writer.plan(tick => tick.shift),
+    breaks: writer.plan(tick => if tick.is_break { some(Name.a) } else { none }),
+  }
 }
 
 pub fn files_of(case: Case, style: Style) -> List<File> {
   var writer = writer_for(case, style)
+  written = written_of(case, style)
+  runs = writer.plan(tick => tick.product)
   [
     writer.line(),
-    writer.spans("shifts.csv", "shift", tick => tick.shift),
-    writer.spans("breaks.csv", "break", tick => if tick.is_break { some(Name.a) } else { none }),
-    writer.spans("runs.csv", "product", tick => tick.product),
-    writer.states(),
+    writer.spans("shifts.csv", "shift", written.shifts),
+    writer.spans("breaks.csv", "break", written.breaks),
+    writer.spans("runs.csv", "product", runs),
+    writer.states(written.log),
   ]
 }
 

@@ -1,7 +1,7 @@
 // What the program should print, according to the model.
 import csv
 import ./model {
-  Case, Column, LogRow, Scheduled, Scope, Section, is_beyond_doubt, leaders_at, runners_up_at,
+  Case, Column, Scheduled, Scope, Section, Written, is_beyond_doubt, leaders_at, runners_up_at,
 }
 import ./model_gain { advice_in, arms_of, saving_in, top_savers }
 
@@ -159,9 +159,16 @@ fn expected_buffer_warning(case: Case) -> Text? {
   buffer_warning(stations[later], stations[advised], percent(active[later], scheduled))
 }
 
-pub fn expected_warnings(case: Case, log: [LogRow], is_timeline: Bool = false) -> List<Text> {
+pub fn expected_warnings(case: Case, written: Written, is_timeline: Bool = false) -> List<Text> {
   var warnings = [0, 1, 2].flat_map(station => warnings_of(case, station))
-  if case.has_lost_seconds(log) { warnings.insert(0, lost_seconds_warning) }
+  if written.breaks.find_where(row => written.is_misplaced(row)) is some(index) {
+    warnings.insert(
+      0,
+      break_warning(written.breaks.count(row => written.is_misplaced(row)), index + 2),
+    )
+  }
+
+  if case.has_lost_seconds(written.log) { warnings.insert(0, lost_seconds_warning) }
   if not is_timeline and expected_buffer_warning(case) is some(last) { warnings.push(last) }
   warnings
 }
@@ -308,7 +315,7 @@ fn gain_advice(case: Case, section: Section) -> Text {
 }
 
 // This has one space between a table's cells. The example's report shows how they're lined up.
-pub fn expected_text(case: Case, log: [LogRow]) -> Text {
+pub fn expected_text(case: Case, written: Written) -> Text {
   ticks = case.scheduled()
   sections = case.sections()
   var lines: List<Text> = [
@@ -319,7 +326,7 @@ pub fn expected_text(case: Case, log: [LogRow]) -> Text {
       wording(case, ticks, sections[0]).advice
     },
   ]
-  lines.append(expected_warnings(case, log).map(warning => "Warning: {warning}"))
+  lines.append(expected_warnings(case, written).map(warning => "Warning: {warning}"))
   for section in sections {
     lines.append(["", "== {title(section.scope)} =="])
     lines.append(findings(case, ticks, section))

@@ -5,7 +5,7 @@ import ./factories {
 }
 import ./model { Case, Mark, Tick, guessed, sole_leader }
 import ./model_gain { top_savers }
-import ./model_input { Style, files_of, log_of }
+import ./model_input { Style, files_of, written_of }
 import ./model_output {
   expected_text, expected_timeline, expected_totals, expected_warnings, stations, without_padding,
   without_quotes,
@@ -43,12 +43,12 @@ fn expect_model(case: Case) {
   totals = report_on(case, :csv)
   timeline = report_on(case, :timeline)
   made = report_on(case, :text)
-  log = log_of(case, Style {})
+  written = written_of(case, Style {})
   expect without_quotes(totals.text) == expected_totals(case)
   expect without_quotes(timeline.text) == expected_timeline(case)
-  expect without_padding(made.text) == expected_text(case, log)
-  expect made.warnings == expected_warnings(case, log) and totals.warnings == made.warnings
-  expect timeline.warnings == expected_warnings(case, log, is_timeline: true)
+  expect without_padding(made.text) == expected_text(case, written)
+  expect made.warnings == expected_warnings(case, written) and totals.warnings == made.warnings
+  expect timeline.warnings == expected_warnings(case, written, is_timeline: true)
 }
 
 test "any schedule matches the model" (ticks: List<Tick>) { expect_model(Case { ticks }) }

@@ -2,6 +2,7 @@
 
 ## Open questions for the owner
 - May the needless quotes in CSV go without `--max-pause` too? A row with joined names, such as `Weld + Pack`, has every cell in quotes, but the cases for `--max-pause` have none, and output without it mustn't change. So only that option leaves them out. A spreadsheet reads the same cells either way.
+- Should the warning of breaks also come with a refusal? If the breaks cover every shift, the input is refused with "shifts.csv, line 1: no time is scheduled". Input that's refused gets no warnings, so nothing then points at breaks.csv.
 
 ## Rules that must always hold
 1. Each station's states add up to the scheduled time, in whole seconds.
@@ -18,6 +19,7 @@
 12. Without `--gain`, the column `arms` changes no output and no exit code, whatever it holds.
 13. `--max-pause` never changes a station's time in any state, or its Lost time.
 14. The warning that parts may have piled up is given exactly when the first section's advice names one station, and a later one was active for at least 90% of the scheduled time. It comes last, for text and CSV but not the timeline, and changes no advice, number or exit code.
+15. The warning of breaks is given exactly when a break shares no second with any row of shifts.csv, or covers all of one row. It's given once, in every format, after that of lost seconds and ahead of the others, and changes no advice, number or exit code.
 
 ## Other rules
 - A stretch is judged by all its active, scheduled seconds, and not by how long it has run so far. A change of shift or product doesn't end it, but without `--max-pause`, one unlogged second does.

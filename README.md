@@ -93,6 +93,15 @@ four files make no difference. The warning changes no advice, verdict, number or
 The log can't show for certain that it lost its seconds. One in which even one time kept its seconds
 gets no such warning.
 
+## When a break may have the wrong date
+A lunch with a mistyped date stays in the scheduled time, where a station can be blamed for it, and
+one that ends a day late removes whole shifts. So every format warns of the breaks that share no second
+with any row of shifts.csv, or that cover all of one row. There's one warning, with their number and
+the lowest of their lines, and only that of lost seconds comes ahead of it.
+
+Such breaks still apply as written, so the warning changes no advice, number or exit code. A wrong
+date that puts a break inside another shift goes unnoticed.
+
 ## When parts may have piled up
 While a buffer fills, the faster station ahead of it never stops, so it can be advised though only an
 arm at the slower one adds output. The text and CSV formats give a warning, after any other, when both
@@ -223,6 +232,8 @@ With `--gain`:
   station did in each unlogged second.
 
 The warnings:
+- There's a warning of breaks exactly when one shares no second with any shift, or covers a whole one.
+  The number that's found for it is how many do, and the line is the lowest of theirs.
 - There's a warning that parts may have piled up exactly when the advice names one station, and a later
   one was active for at least 90% of the scheduled time. The station that's chosen for it is the most
   active later one, or the earliest of those that tie.
@@ -236,8 +247,8 @@ These are only tested:
 - Runner-up, Lost, Held up, Rank, Share and the times above the tables
 - Gain, the order of ties in the third table, and that `arms` changes nothing without `--gain`
 - giving the warning when lost seconds are suspected, whatever the format and the options
-- that the warning of piled-up parts goes by the first section, is worded rightly, comes last and
-  changes nothing else
+- the warnings' words, their order, the formats that get them, and that they change nothing else
+- that the warning of piled-up parts goes by the first section, and that each break keeps its line
 - the other warnings, the timeline, and handing the right totals and verdict to each part that's
   printed
 

@@ -38,7 +38,8 @@ pub fn read_arms(sheet: Sheet, stations: [Text]) -> List<Arms> {
   arms
 }
 
-fn read_spans(sheet: Sheet, name_column: Str, local: Zone) -> Timeline<Text> {
+// Returns the spans, and the line that each is on.
+fn read_spans(sheet: Sheet, name_column: Str, local: Zone) -> (Timeline<Text>, List<Int>) {
   var rows = List<(Int, Span<Text>)>(), spellings = Map<Text, Text>()
   sheet.each_row([name_column, "start", "end"], row => {
     written = row.cell(name_column)
@@ -59,13 +60,18 @@ fn read_spans(sheet: Sheet, name_column: Str, local: Zone) -> Timeline<Text> {
     spans.push(span)
   }
 
-  spans
+  (spans, rows.map(((line, _)) => line))
 }
 
-pub fn read_schedule(shifts: Sheet, breaks: Sheet, runs: Sheet, local: Zone) -> Schedule {
-  Schedule {
-    shifts: read_spans(shifts, "shift", local),
-    breaks: read_spans(breaks, "break", local),
-    runs: read_spans(runs, "product", local),
+// `break_lines` has the line of each of the schedule's breaks.
+pub data Plan { schedule: Schedule, break_lines: List<Int> }
+
+pub fn read_plan(shifts: Sheet, breaks: Sheet, runs: Sheet, local: Zone) -> Plan {
+  (shift_spans, _) = read_spans(shifts, "shift", local)
+  (break_spans, break_lines) = read_spans(breaks, "break", local)
+  (run_spans, _) = read_spans(runs, "product", local)
+  Plan {
+    schedule: Schedule { shifts: shift_spans, breaks: break_spans, runs: run_spans },
+    break_lines,
   }
 }

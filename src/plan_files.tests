@@ -3,7 +3,10 @@ import ./fixtures { denmark }
 import ./model { Calendar }
 
 fn shifts_in(text: Str) -> Text {
-  shifts = read_spans(Sheet { name: "f", text }, "shift", denmark()) catch e { return e.message() }
+  (shifts, _) = read_spans(Sheet { name: "f", text }, "shift", denmark()) catch e {
+    return e.message()
+  }
+
   shifts.spans.map(span => "{span.value} {span.seconds()}").join(", ")
 }
 

@@ -6,6 +6,7 @@ import ./buffers
 import ./csv_report
 import ./gain { estimates_of }
 import ./lost_seconds
+import ./misplaced_breaks
 import ./plan_files
 import ./schedule { Schedule }
 import ./sections { sections_of }
@@ -90,14 +91,17 @@ fn analyze_logs(
 pub fn make(sheets: Sheets, settings: Settings) -> Report {
   stations = plan_files.read_line(sheets.line)
   arms = if settings.shows_gain { some(plan_files.read_arms(sheets.line, stations)) } else { none }
-  schedule = plan_files.read_schedule(sheets.shifts, sheets.breaks, sheets.runs, settings.local)
+  plan = plan_files.read_plan(sheets.shifts, sheets.breaks, sheets.runs, settings.local)
   var logs = state_log.read_changes(sheets.states, stations, settings.local)
   var warnings = List<Text>()
 
   // This has to come before the analysis, which applies the options to the logs.
   if lost_seconds.is_suspected(logs, settings.local) { warnings.push(lost_seconds.warning) }
+  if misplaced_breaks.warning(plan.schedule, plan.break_lines) is some(warning) {
+    warnings.push(warning)
+  }
 
-  analysis = analyze_logs(schedule, edit logs, settings.trust, settings.max_pause)
+  analysis = analyze_logs(plan.schedule, edit logs, settings.trust, settings.max_pause)
   if analysis.periods.spans.is_empty() { fail sheets.shifts.error(1, "no time is scheduled") }
 
   for station, name in stations {

@@ -67,6 +67,12 @@ pub fn Timeline.steady_until(self, start: Second, limit: Second) -> Second {
   min(limit, if span.start <= start { span.end } else { span.start })
 }
 
+// Returns the spans that aren't over by `start`, and that begin before `end`.
+pub fn Timeline.spans_between(self, start: Second, end: Second) -> [Span<T>] {
+  unfinished = @spans[@first_unfinished(start)..]
+  unfinished[..unfinished.partition_point(span => span.start < end)]
+}
+
 // Returns how many of the seconds from `start` up to `end` are in a span.
 pub fn Timeline.seconds_between(self, start: Second, end: Second) -> Int {
   require start <= end

@@ -1039,6 +1039,32 @@ test "--gain goes by the longer stretches, and a pause is still slack" with scen
   })
 }
 
+const not_whole_seconds: Str = "--max-pause: round up to whole seconds (see --help)"
+
+test "a --max-pause of 1.2s is refused, and 2s covers pauses of that length" with scenarios {
+  with_example(() => {
+    write_minutes("06:04:30", [
+      "06:00:00,Weld,working", "06:00:00,Pack,working", "06:00:30,Weld,waiting",
+      "06:00:31.2,Weld,working", "06:01:01.2,Weld,waiting", "06:01:02.4,Weld,working",
+      "06:01:32.4,Weld,waiting", "06:01:33.6,Weld,working", "06:02:03.6,Weld,waiting",
+      "06:02:04.8,Weld,working", "06:02:34.8,Weld,waiting", "06:02:36,Weld,working",
+      "06:03:06,Weld,waiting", "06:03:07.2,Weld,working", "06:03:20,Pack,waiting",
+      "06:03:37.2,Weld,waiting", "06:03:38.4,Weld,working", "06:04:08.4,Weld,waiting",
+      "06:04:09.6,Weld,working", "06:04:39.6,Weld,waiting", "06:04:40,Weld,unlogged",
+      "06:04:40,Pack,unlogged",
+    ])
+    write_file("in/line.csv", "station\nWeld\nPack\n")
+    for length in ["2s", "2.0s", "2000ms", "0.5m"] {
+      expect verdict_lines("in --max-pause {length}") == plainly("Weld")
+    }
+
+    expect run_command("in --max-silence 200.5s") == run_command("in --max-silence 200s")
+    for length in ["1.2s", "1.5s", "0.5s", "2.000001s", "0.01m"] {
+      expect run_command("in --max-pause {length}") == refusal(2, not_whole_seconds)
+    }
+  })
+}
+
 test "a --max-pause that's under a second, or can't be read, is a wrong option" with scenarios {
   with_example(() => {
     for length in ["0s", "999ms"] {

@@ -54,6 +54,18 @@ fn stop(exit_code: u8, message: Str) -> u8 {
 type BadOption { message: Text }
 
 fn settings_of(options: Options) -> report.Settings {
+  // A pause that --max-pause covers in the log is still covered once its times lose their
+  // fractions.
+  claim if succeeds and options.max_pause is some(limit) {
+    every start: Moment {
+      every end: Moment {
+        if end.micros() - start.micros() <= limit.micros() {
+          local_time.second_of(end) - local_time.second_of(start) <= result.max_pause
+        }
+      }
+    }
+  }
+
   if options.gain and options.format is :timeline {
     fail BadOption { message: "--gain can't be used with --format timeline" }
   }

@@ -25,7 +25,7 @@
 - A stretch is judged by all its active, scheduled seconds, and not by how long it has run so far. A change of shift or product doesn't end it, but without `--max-pause`, one unlogged second does.
 - A break, or the night between two shifts, stops the clock. A stretch goes on if the station is active in the scheduled seconds on both sides.
 - A pause is all the scheduled seconds between one of a station's active seconds and its next, in any mix of waiting, blocked and unlogged. Breaks and nights stop its clock too, and a change of shift or product doesn't start a new one.
-- A stretch goes on past every pause of at most `--max-pause`, which is at least `1s` and isn't rounded up. Pauses are found after `--max-silence` and `--logged-until` are applied, and for a least or a most, after the unlogged seconds are filled.
+- A stretch goes on past every pause of at most `--max-pause`, which is a whole number of seconds and at least `1s`. A fraction, even `0.5s`, is told to round up, but one that's finer than a microsecond is refused as unreadable. Pauses are found after `--max-silence` and `--logged-until` are applied, and for a least or a most, after the unlogged seconds are filled.
 - A pause adds nothing to a stretch or to an overlap. While a station pauses, the longest stretch among the active stations is the bottleneck, and that counts as its turn.
 - While a station is unlogged, the others are still compared, and each section says for how long.
 - Only a sole leader can be doubted. A tie in the logged times is reported as a tie, even if the unlogged time could break it.

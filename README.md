@@ -61,8 +61,9 @@ as text.
 ## When a station pauses between parts
 Some controllers log a second of waiting between every two parts. That chops the busiest station's
 work into short stretches, and the advice can go to another. If states.csv has such pauses, give
-`--max-pause LENGTH`, just long enough to cover them, as in `--max-pause 2s`. Any more would also pass
-over real waits for parts or for room, which are what shows that a station isn't the bottleneck.
+`--max-pause LENGTH`, with their length rounded up to whole seconds, as in `--max-pause 2s`. Any more
+would also pass over real waits for parts or for room, which are what shows that a station isn't the
+bottleneck.
 
 A pause is all the scheduled seconds between one of a station's active seconds and its next, in any
 mix of waiting, blocked and unlogged. One of at most LENGTH doesn't end the stretch, and a longer one
@@ -72,9 +73,10 @@ does.
 - Breaks and nights stop a pause's clock. A change of shift or product doesn't start a new pause.
 - `--max-silence` and `--logged-until` are applied first.
 
-LENGTH is written as for `--max-silence`, and has to be at least `1s`. It isn't rounded up, so `1.5s`
-doesn't cover a pause of two seconds. The option works with every format and with `--gain`, and never
-changes a station's time in any state, or its Lost time.
+LENGTH is written as for `--max-silence`, but has to be a whole number of seconds, and at least `1s`.
+So `2.0s` and `0.5m` will do, and `1.2s` is a wrong option, since a pause of that length can count as
+two seconds. The option works with every format and with `--gain`, and never changes a station's time
+in any state, or its Lost time.
 
 A station isn't the bottleneck while it pauses. The active one with the longest stretch then has a
 turn, so expect much of the leader's time to show as Shifting and not as Sole.
@@ -188,7 +190,7 @@ apply to all of them:
 - **They take the log at its word.** If a logger drops out without an `unlogged` row, the station
   counts as keeping its state, and that casts no doubt on a leader, unless `--max-silence` drops the gap.
 - **They count whole seconds,** after the fraction is dropped from each time. A pause of 1.2 seconds
-  can then count as two, so it takes `--max-pause 2s` to be sure of covering it.
+  can then count as one or as two.
 
 The log:
 - A station's rows are put in order of time. That fails exactly when they were out of order and give
@@ -204,6 +206,8 @@ The bottleneck:
 - At each second, it's exactly the active station with the longest stretch, or all that tie for that.
 - A stretch's length is the number of its active, scheduled seconds. It ends exactly at a pause that's
   longer than `--max-pause`, or without that option, at any pause.
+- Two times that are at most `--max-pause` apart in the log are still within it once their fractions
+  are dropped.
 - A station is never the bottleneck or a runner-up while it's waiting, blocked or unlogged. That
   includes a gap that `--max-silence` drops, and the time after its log has ended.
 

@@ -11,6 +11,10 @@ import ./silences { Trust }
 
 type Length = Duration where it >= 1s, "has to be at least 1s"
 
+// The log's times lose their fractions, so a pause of 1.2 seconds may count as two.
+type WholeSeconds = Duration where it.micros() % 1_000_000 == 0, "round up to whole seconds"
+type PauseLength = WholeSeconds where it >= 1s, "has to be at least 1s"
+
 // Shows which station limits a line's output, for each product and shift.
 data Options {
   folder: cli.File,  // has line.csv, shifts.csv, breaks.csv, runs.csv and states.csv
@@ -19,7 +23,7 @@ data Options {
   semicolons: Bool,  // separate CSV output with semicolons, as Danish Excel expects
   logged_until: Text?,  // each station kept its last state until this time
   max_silence: Length?,  // treat a longer gap between a station's rows as unlogged
-  max_pause: Length?,  // let an active stretch go on past a pause of up to this long
+  max_pause: PauseLength?,  // let an active stretch go on past a pause of up to this long
   zone: Text = "Europe/Copenhagen",  // the time zone of the factory's clocks
 }
 

@@ -889,7 +889,8 @@ test "--max-pause names the station whose work was chopped up" with scenarios {
   })
 }
 
-test "--max-pause isn't rounded up" with scenarios {
+test "--max-pause 1s doesn't cover two seconds, and a longer fraction isn't rounded"
+    with scenarios {
   with_example(() => {
     write_pauses(two_short_pauses)
     stdout = """
@@ -908,8 +909,9 @@ test "--max-pause isn't rounded up" with scenarios {
       product_shift,Hinge,Day,Pack,900,320,320,0,10,330,570,0,0,0,0,570,570
 
       """
-    for length in ["1.5s", "1999ms", "1s"] {
-      expect run_command("in --max-pause {length} --format csv") == CommandResult { stdout }
+    expect run_command("in --max-pause 1s --format csv") == CommandResult { stdout }
+    for length in ["1.5s", "1999ms"] {
+      expect run_command("in --max-pause {length} --format csv") == refusal(2, not_whole_seconds)
     }
   })
 }
@@ -1067,10 +1069,9 @@ test "a --max-pause of 1.2s is refused, and 2s covers pauses of that length" wit
 
 test "a --max-pause that's under a second, or can't be read, is a wrong option" with scenarios {
   with_example(() => {
-    for length in ["0s", "999ms"] {
-      expect run_command("in --max-pause {length}")
-        == refusal(2, "--max-pause: has to be at least 1s (see --help)")
-    }
+    expect run_command("in --max-pause 0s")
+      == refusal(2, "--max-pause: has to be at least 1s (see --help)")
+    expect run_command("in --max-pause 999ms") == refusal(2, not_whole_seconds)
 
     unreadable = "--max-pause has to be a length of time, such as 250ms, 30s or 1h30m (see --help)"
     for length in ["2", "-2s", "short", "''"] {

@@ -180,7 +180,10 @@ pub fn options_of(case: Case, style: Style) -> Text {
   if case.calendar.zone != "Europe/Copenhagen" { options.add(" --zone {case.calendar.zone}") }
   if case.logged_until is some(tick) { options.add(" --logged-until '{writer.any_time(tick)}'") }
   if case.max_silence is some(seconds) { options.add(" --max-silence {seconds}s") }
-  if case.max_pause is some(seconds) { options.add(" --max-pause {seconds}{writer.fraction()}s") }
+  if case.max_pause is some(seconds) {
+    options.add(" --max-pause {seconds}{["s", ".0s", "000ms"][writer.choose(3)]}")
+  }
+
   if case.shows_gain { options.add(" --gain") }
   options
 }

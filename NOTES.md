@@ -1,7 +1,6 @@
 # Notes
 
 ## Open questions for the owner
-- May the needless quotes in CSV go without `--max-pause` too? A row with joined names, such as `Weld + Pack`, has every cell in quotes, but the cases for `--max-pause` have none, and output without it mustn't change. So only that option leaves them out. A spreadsheet reads the same cells either way.
 - Should the warning of breaks also come with a refusal? If the breaks cover every shift, the input is refused with "shifts.csv, line 1: no time is scheduled". Input that's refused gets no warnings, so nothing then points at breaks.csv.
 
 ## Rules that must always hold
@@ -42,6 +41,7 @@
 - `--max-silence` is measured on the wall clock, breaks included, and also applies to the gap before `--logged-until`.
 - Without `--max-silence`, a silence between two rows counts as one long state, and gets a warning if it lasts over an hour. While waiting or blocked, over an hour of it has to be scheduled.
 - For the warning of lost seconds, a whole minute is one on the factory's clocks, even in a zone whose offset once had seconds in it. The two 02:30s of the night when the clocks go back are different minutes.
+- A CSV row with joined names, such as `Weld + Pack`, has every cell in quotes, whatever the options.
 - A control character in a name is kept in CSV output, though the text report replaces it.
 - A number of arms is written in digits alone, so `02` is 2, and `+2` and `2.0` are refused. With `--gain`, a second column called `arms` is refused too.
 - A station with 0 arms can still be another's next limit. On a line of one station, Saved is the whole Cut.

@@ -13,6 +13,10 @@ const header: List<Text> = [
 
 const gain_header: List<Text> = ["arms", "limiting", "saved", "next_limit", "advice"]
 
+const timeline_header: List<Text> = [
+  "start", "end", "seconds", "product", "shift", "bottleneck", "runner_up",
+]
+
 fn scope_cells(scope: Scope) -> List<Text> {
   match scope {
     :everything => ["all", "", ""]
@@ -40,26 +44,14 @@ fn gain_cells(estimate: Estimate, station: Size, stations: [Text]) -> List<Text>
   ]
 }
 
-pub data Style {
-  separator: csv.Separator,
-  quotes_joined_names: Bool,  // The " + " between two names is enough to put their row in quotes.
-}
-
 // Without this, Excel garbles æ, ø and å.
 const byte_order_mark: Text = "\u{feff}"
 
 // This guards against formulas, so it quotes the whole row if a cell has " + " in it.
-fn Style.guarded_row(self, cells: [Text]) -> Text {
-  var writer = csv.Writer.for_people(@separator, line_ending: :lf)
+fn row_text(cells: [Text], separator: csv.Separator) -> Text {
+  var writer = csv.Writer.for_people(separator, line_ending: :lf)
   writer.write_row(cells)
   writer.take_text()
-}
-
-fn Style.row(self, cells: [Text]) -> Text {
-  row = @guarded_row(cells)
-  if @quotes_joined_names or not row.has('"') { return row }
-  has_other_cause = @guarded_row(cells.map(cell => cell.replace(" + ", " "))).has('"')
-  if has_other_cause { row } else { row.replace("\"", "") }
 }
 
 // With --gain, each section has an estimate.
@@ -67,10 +59,10 @@ pub fn totals(
   sections: [Section],
   estimates: List<Estimate>?,
   stations: [Text],
-  style: Style,
+  separator: csv.Separator,
 ) -> Text {
-  var text =
-    byte_order_mark + style.row(if estimates is none { header } else { header + gain_header })
+  var text = byte_order_mark
+    + row_text(if estimates is none { header } else { header + gain_header }, separator)
   for index, section in sections {
     for station, tally in section.summary.tallies {
       numbers = [
@@ -91,7 +83,7 @@ pub fn totals(
       var cells =
         scope_cells(section.scope) + [stations[station]] + numbers.map(number => "{number}")
       if estimates is some(found) { cells.append(gain_cells(found[index], station, stations)) }
-      text.add(style.row(cells))
+      text.add(row_text(cells, separator))
     }
   }
 
@@ -114,14 +106,18 @@ fn names_where(stations: [Text], is_wanted: fn(Int) -> Bool) -> Text {
 }
 
 // Lists who was the bottleneck when. A row ends when a role changes, or when its period does.
-pub fn timeline(analysis: Analysis, stations: [Text], local: Zone, style: Style) -> Text {
-  var text = byte_order_mark, first = 0
-  text.add(style.row(["start", "end", "seconds", "product", "shift", "bottleneck", "runner_up"]))
+pub fn timeline(
+  analysis: Analysis,
+  stations: [Text],
+  local: Zone,
+  separator: csv.Separator,
+) -> Text {
+  var text = byte_order_mark + row_text(timeline_header, separator), first = 0
   for index, slice in analysis.slices.spans {
     if continues_in_next(analysis, index) { continue }
     start = analysis.slices.spans[first].start
     slot = analysis.slot(slice)
-    text.add(style.row([
+    cells: List<Text> = [
       local_time.format(start, local),
       local_time.format(slice.end, local),
       "{slice.end - start}",
@@ -129,7 +125,8 @@ pub fn timeline(analysis: Analysis, stations: [Text], local: Zone, style: Style)
       slot.shift,
       names_where(stations, station => analysis.roles[station][index].is_bottleneck),
       names_where(stations, station => analysis.roles[station][index] is :runner_up),
-    ]))
+    ]
+    text.add(row_text(cells, separator))
     first = index + 1
   }
 

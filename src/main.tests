@@ -954,8 +954,8 @@ test "a pause adds nothing to a stretch, so it can't break a tie" with scenarios
       06:03:07,06:04:10,63,Hinge,Day,Load,Weld
       06:04:10,06:04:13,3,Hinge,Day,Load,
       06:04:13,06:04:50,37,Hinge,Day,Load,Weld
-      06:04:50,06:05:00,10,Hinge,Day,Load,Weld + Pack
-      06:05:00,06:06:40,100,Hinge,Day,Weld + Pack,
+      "06:04:50","06:05:00","10","Hinge","Day","Load","Weld + Pack"
+      "06:05:00","06:06:40","100","Hinge","Day","Weld + Pack",""
       06:06:40,06:08:20,100,Hinge,Day,Pack,
       06:08:20,06:13:00,280,Hinge,Day,Weld,
       06:13:00,06:15:00,120,Hinge,Day,Pack,
@@ -981,7 +981,7 @@ test "a stretch goes on past a pause that has a break and a new product in it" w
       06:03:19,06:03:20,1,Hinge,Day,Load,
       06:04:20,06:04:21,1,Lid,Day,Load,
       06:04:21,06:04:50,29,Lid,Day,Load,Weld
-      06:04:50,06:05:00,10,Lid,Day,Load,Weld + Pack
+      "06:04:50","06:05:00","10","Lid","Day","Load","Weld + Pack"
       06:05:00,06:06:40,100,Lid,Day,Weld,Pack
       06:06:40,06:08:20,100,Lid,Day,Pack,
       06:08:20,06:13:00,280,Lid,Day,Weld,
@@ -991,22 +991,20 @@ test "a stretch goes on past a pause that has a break and a new product in it" w
   })
 }
 
-test "joined names put a CSV row in quotes, except with --max-pause" with scenarios {
+test "joined names put a CSV row in quotes, with or without --max-pause" with scenarios {
   with_example(() => {
     write_three_stations("06:01", ["Load", "Weld", "Pack"].flat_map(name => [
       "06:00,{name},working",
       "06:01,{name},unlogged",
     ]))
-    expect short_timeline("").lines()[1]
+    pause = each("", "--max-pause 1s")
+    expect short_timeline(pause).lines()[1]
       == `"06:00:00","06:01:00","60","Hinge","Day","Load + Weld + Pack",""`
-    expect short_timeline("--max-pause 1s").lines()[1]
-      == "06:00:00,06:01:00,60,Hinge,Day,Load + Weld + Pack,"
 
-    gain = "in --gain --format csv --semicolons"
+    gain = "in --gain --format csv --semicolons {pause}"
     expect run_command(gain).stdout.lines()[1].ends_with(`;"60";"0";"Weld + Pack";""`)
-    expect run_command("{gain} --max-pause 1s").stdout.lines()[1].ends_with(";60;0;Weld + Pack;")
 
-    // A name that needs quotes, or could run as a formula, is guarded as ever.
+    // A name that needs quotes, or could run as a formula, is guarded in the same way too.
     for product in ["A, B", "A; + 1", "A + =1", `A ""B""`] {
       write_file(
         "in/runs.csv",
@@ -1254,14 +1252,16 @@ test "a break that swallows a shift counts, and so does one that ends as a shift
       """
     write_file("in/shifts.csv", shifts)
     write_file("in/breaks.csv", breaks)
-    outcome = run_command("in --max-pause 2s --format timeline")
-    expect outcome.exit_code == 0
-    expect outcome.stderr == warning_lines([break_warning(count: 2, first_line: 3)])
-    expect outcome.stdout.lines()[2..] == [
-      "2027-01-04 06:10:00+01:00,2027-01-04 06:11:40+01:00,100,Hinge,Day,,",
-      "2027-01-04 06:13:20+01:00,2027-01-04 06:15:00+01:00,100,Hinge,Day,,",
-      "2027-01-04 06:15:00+01:00,2027-01-04 06:25:00+01:00,600,Hinge,Day,Pack,",
-    ]
+    stdout = """
+      \u{feff}start,end,seconds,product,shift,bottleneck,runner_up
+      "2027-01-04 06:00:00+01:00","2027-01-04 06:10:00+01:00","600","Hinge","Day","Weld + Pack",""
+      2027-01-04 06:10:00+01:00,2027-01-04 06:11:40+01:00,100,Hinge,Day,,
+      2027-01-04 06:13:20+01:00,2027-01-04 06:15:00+01:00,100,Hinge,Day,,
+      2027-01-04 06:15:00+01:00,2027-01-04 06:25:00+01:00,600,Hinge,Day,Pack,
+
+      """
+    stderr = warning_lines([break_warning(count: 2, first_line: 3)])
+    expect run_command("in --max-pause 2s --format timeline") == CommandResult { stdout, stderr }
   })
 }
 

@@ -108,13 +108,6 @@ pub fn make(sheets: Sheets, settings: Settings) -> Report {
     warnings.append(settings.trust.warnings(name, logs[station], analysis.periods, settings.local))
   }
 
-  // The owner's cases for --max-pause have no such quotes, and other output mustn't change.
-  // NOTES.md asks whether they can go everywhere.
-  style = csv_report.Style {
-    separator: settings.separator,
-    quotes_joined_names: settings.max_pause == 0,
-  }
-
   text = match settings.format {
     :text | :csv => {
       sections = sections_of(analysis)
@@ -128,10 +121,10 @@ pub fn make(sheets: Sheets, settings: Settings) -> Report {
       if settings.format is :text {
         text_report.render(sections, verdicts, estimates, stations, warnings)
       } else {
-        csv_report.totals(sections, estimates, stations, style)
+        csv_report.totals(sections, estimates, stations, settings.separator)
       }
     }
-    :timeline => csv_report.timeline(analysis, stations, settings.local, style)
+    :timeline => csv_report.timeline(analysis, stations, settings.local, settings.separator)
   }
 
   Report { text, warnings }

@@ -53,7 +53,7 @@ test "the totals can be printed as CSV, in seconds" with scenarios {
     rows = output.lines()
     expect rows.size == 1 + 8 * 3
     expect output.starts_with("\u{feff}scope,product,shift,station,scheduled,bottleneck,")
-    expect rows[2] == "all,,,Weld,6600,4800,3960,840,0,4800,120,1080,360,240,0,1800,1200"
+    expect rows[2] == "all,,,Weld,6600,4800,3960,840,0,4800,120,1080,360,240,0,1800,1200,main"
     expect run_command("in --format csv --semicolons").stdout == output.replace(",", ";")
   })
 }
@@ -439,15 +439,15 @@ test "CSV output has the warning on standard error only, and its names as given"
     name = each("007", "3-4")
     write_file("in/runs.csv", "product,start,end\n{name},2027-01-04 06:00:00,2027-01-04 06:10:00\n")
     totals = """
-      \u{feff}scope,product,shift,station,scheduled,bottleneck,sole,shifting,runner_up,working,waiting,blocked,down,changeover,unlogged,lost,held_up
-      all,,,Load,600,0,0,0,0,180,0,420,0,0,0,420,420
-      all,,,Weld,600,600,600,0,0,600,0,0,0,0,0,0,0
-      product,{name},,Load,600,0,0,0,0,180,0,420,0,0,0,420,420
-      product,{name},,Weld,600,600,600,0,0,600,0,0,0,0,0,0,0
-      shift,,Day,Load,600,0,0,0,0,180,0,420,0,0,0,420,420
-      shift,,Day,Weld,600,600,600,0,0,600,0,0,0,0,0,0,0
-      product_shift,{name},Day,Load,600,0,0,0,0,180,0,420,0,0,0,420,420
-      product_shift,{name},Day,Weld,600,600,600,0,0,600,0,0,0,0,0,0,0
+      \u{feff}scope,product,shift,station,scheduled,bottleneck,sole,shifting,runner_up,working,waiting,blocked,down,changeover,unlogged,lost,held_up,verdict
+      all,,,Load,600,0,0,0,0,180,0,420,0,0,0,420,420,
+      all,,,Weld,600,600,600,0,0,600,0,0,0,0,0,0,0,main
+      product,{name},,Load,600,0,0,0,0,180,0,420,0,0,0,420,420,
+      product,{name},,Weld,600,600,600,0,0,600,0,0,0,0,0,0,0,main
+      shift,,Day,Load,600,0,0,0,0,180,0,420,0,0,0,420,420,
+      shift,,Day,Weld,600,600,600,0,0,600,0,0,0,0,0,0,0,main
+      product_shift,{name},Day,Load,600,0,0,0,0,180,0,420,0,0,0,420,420,
+      product_shift,{name},Day,Weld,600,600,600,0,0,600,0,0,0,0,0,0,0,main
 
       """
     expect run_command("in --format csv")
@@ -763,7 +763,7 @@ test "--gain advises nobody, when two stations limit the line together" with sce
   })
 }
 
-test "--gain adds five columns to the CSV" with scenarios {
+test "--gain adds five columns to the CSV, ahead of the verdict" with scenarios {
   with_example(() => {
     write_minutes("06:30", [
       "06:00,Load,working", "06:00,Weld,waiting", "06:00,Oven,waiting", "06:08:01,Load,blocked",
@@ -778,31 +778,31 @@ test "--gain adds five columns to the CSV" with scenarios {
       """
     write_file("in/shifts.csv", shifts)
     stdout = """
-      \u{feff}scope;product;shift;station;scheduled;bottleneck;sole;shifting;runner_up;working;waiting;blocked;down;changeover;unlogged;lost;held_up;arms;limiting;saved;next_limit;advice
-      all;;;Load;2400;481;481;0;0;481;0;1919;0;0;0;1919;1919;1;481;240;;best
-      all;;;Weld;2400;719;719;0;0;600;481;1200;0;119;0;1800;1681;2;600;200;;
-      all;;;Oven;2400;1200;1200;0;0;1200;1200;0;0;0;0;1200;1200;0;1200;0;;
-      product;Hinge;;Load;1800;481;481;0;0;481;0;1319;0;0;0;1319;1319;1;481;240;;best
-      product;Hinge;;Weld;1800;719;719;0;0;600;481;600;0;119;0;1200;1081;2;600;200;;
-      product;Hinge;;Oven;1800;600;600;0;0;600;1200;0;0;0;0;1200;1200;0;600;0;;
-      product;;;Load;600;0;0;0;0;0;0;600;0;0;0;600;600;1;0;0;;
-      product;;;Weld;600;0;0;0;0;0;0;600;0;0;0;600;600;2;0;0;;
-      product;;;Oven;600;600;600;0;0;600;0;0;0;0;0;0;0;0;600;0;;
-      shift;;Day;Load;900;481;481;0;0;481;0;419;0;0;0;419;419;1;481;240;;best
-      shift;;Day;Weld;900;419;419;0;0;300;481;0;0;119;0;600;481;2;300;100;;
-      shift;;Day;Oven;900;0;0;0;0;0;900;0;0;0;0;900;900;0;0;0;;
-      shift;;Evening;Load;1500;0;0;0;0;0;0;1500;0;0;0;1500;1500;1;0;0;;
-      shift;;Evening;Weld;1500;300;300;0;0;300;0;1200;0;0;0;1200;1200;2;300;100;;best
-      shift;;Evening;Oven;1500;1200;1200;0;0;1200;300;0;0;0;0;300;300;0;1200;0;;
-      product_shift;Hinge;Day;Load;900;481;481;0;0;481;0;419;0;0;0;419;419;1;481;240;;best
-      product_shift;Hinge;Day;Weld;900;419;419;0;0;300;481;0;0;119;0;600;481;2;300;100;;
-      product_shift;Hinge;Day;Oven;900;0;0;0;0;0;900;0;0;0;0;900;900;0;0;0;;
-      product_shift;Hinge;Evening;Load;900;0;0;0;0;0;0;900;0;0;0;900;900;1;0;0;;
-      product_shift;Hinge;Evening;Weld;900;300;300;0;0;300;0;600;0;0;0;600;600;2;300;100;;best
-      product_shift;Hinge;Evening;Oven;900;600;600;0;0;600;300;0;0;0;0;300;300;0;600;0;;
-      product_shift;;Evening;Load;600;0;0;0;0;0;0;600;0;0;0;600;600;1;0;0;;
-      product_shift;;Evening;Weld;600;0;0;0;0;0;0;600;0;0;0;600;600;2;0;0;;
-      product_shift;;Evening;Oven;600;600;600;0;0;600;0;0;0;0;0;0;0;0;600;0;;
+      \u{feff}scope;product;shift;station;scheduled;bottleneck;sole;shifting;runner_up;working;waiting;blocked;down;changeover;unlogged;lost;held_up;arms;limiting;saved;next_limit;advice;verdict
+      all;;;Load;2400;481;481;0;0;481;0;1919;0;0;0;1919;1919;1;481;240;;best;
+      all;;;Weld;2400;719;719;0;0;600;481;1200;0;119;0;1800;1681;2;600;200;;;
+      all;;;Oven;2400;1200;1200;0;0;1200;1200;0;0;0;0;1200;1200;0;1200;0;;;main
+      product;Hinge;;Load;1800;481;481;0;0;481;0;1319;0;0;0;1319;1319;1;481;240;;best;
+      product;Hinge;;Weld;1800;719;719;0;0;600;481;600;0;119;0;1200;1081;2;600;200;;;main
+      product;Hinge;;Oven;1800;600;600;0;0;600;1200;0;0;0;0;1200;1200;0;600;0;;;
+      product;;;Load;600;0;0;0;0;0;0;600;0;0;0;600;600;1;0;0;;;
+      product;;;Weld;600;0;0;0;0;0;0;600;0;0;0;600;600;2;0;0;;;
+      product;;;Oven;600;600;600;0;0;600;0;0;0;0;0;0;0;0;600;0;;;main
+      shift;;Day;Load;900;481;481;0;0;481;0;419;0;0;0;419;419;1;481;240;;best;main
+      shift;;Day;Weld;900;419;419;0;0;300;481;0;0;119;0;600;481;2;300;100;;;
+      shift;;Day;Oven;900;0;0;0;0;0;900;0;0;0;0;900;900;0;0;0;;;
+      shift;;Evening;Load;1500;0;0;0;0;0;0;1500;0;0;0;1500;1500;1;0;0;;;
+      shift;;Evening;Weld;1500;300;300;0;0;300;0;1200;0;0;0;1200;1200;2;300;100;;best;
+      shift;;Evening;Oven;1500;1200;1200;0;0;1200;300;0;0;0;0;300;300;0;1200;0;;;main
+      product_shift;Hinge;Day;Load;900;481;481;0;0;481;0;419;0;0;0;419;419;1;481;240;;best;main
+      product_shift;Hinge;Day;Weld;900;419;419;0;0;300;481;0;0;119;0;600;481;2;300;100;;;
+      product_shift;Hinge;Day;Oven;900;0;0;0;0;0;900;0;0;0;0;900;900;0;0;0;;;
+      product_shift;Hinge;Evening;Load;900;0;0;0;0;0;0;900;0;0;0;900;900;1;0;0;;;
+      product_shift;Hinge;Evening;Weld;900;300;300;0;0;300;0;600;0;0;0;600;600;2;300;100;;best;
+      product_shift;Hinge;Evening;Oven;900;600;600;0;0;600;300;0;0;0;0;300;300;0;600;0;;;main
+      product_shift;;Evening;Load;600;0;0;0;0;0;0;600;0;0;0;600;600;1;0;0;;;
+      product_shift;;Evening;Weld;600;0;0;0;0;0;0;600;0;0;0;600;600;2;0;0;;;
+      product_shift;;Evening;Oven;600;600;600;0;0;600;0;0;0;0;0;0;0;0;600;0;;;main
 
       """
     expect run_command("in --gain --format csv --semicolons") == CommandResult { stdout }
@@ -816,19 +816,19 @@ test "a wrong number of arms is refused with --gain, and ignored without it" wit
     expect run_command("in --gain")
       == refusal(1, `line.csv, line 3: "two" isn't a whole number of arms from 0 to 99`)
     stdout = """
-      \u{feff}scope,product,shift,station,scheduled,bottleneck,sole,shifting,runner_up,working,waiting,blocked,down,changeover,unlogged,lost,held_up
-      all,,,Load,1800,1200,1200,0,0,480,0,240,1080,0,0,1320,240
-      all,,,Weld,1800,600,600,0,0,600,1200,0,0,0,0,1200,1200
-      all,,,Pack,1800,0,0,0,0,180,1620,0,0,0,0,1620,1620
-      product,Hinge,,Load,1800,1200,1200,0,0,480,0,240,1080,0,0,1320,240
-      product,Hinge,,Weld,1800,600,600,0,0,600,1200,0,0,0,0,1200,1200
-      product,Hinge,,Pack,1800,0,0,0,0,180,1620,0,0,0,0,1620,1620
-      shift,,Day,Load,1800,1200,1200,0,0,480,0,240,1080,0,0,1320,240
-      shift,,Day,Weld,1800,600,600,0,0,600,1200,0,0,0,0,1200,1200
-      shift,,Day,Pack,1800,0,0,0,0,180,1620,0,0,0,0,1620,1620
-      product_shift,Hinge,Day,Load,1800,1200,1200,0,0,480,0,240,1080,0,0,1320,240
-      product_shift,Hinge,Day,Weld,1800,600,600,0,0,600,1200,0,0,0,0,1200,1200
-      product_shift,Hinge,Day,Pack,1800,0,0,0,0,180,1620,0,0,0,0,1620,1620
+      \u{feff}scope,product,shift,station,scheduled,bottleneck,sole,shifting,runner_up,working,waiting,blocked,down,changeover,unlogged,lost,held_up,verdict
+      all,,,Load,1800,1200,1200,0,0,480,0,240,1080,0,0,1320,240,main
+      all,,,Weld,1800,600,600,0,0,600,1200,0,0,0,0,1200,1200,
+      all,,,Pack,1800,0,0,0,0,180,1620,0,0,0,0,1620,1620,
+      product,Hinge,,Load,1800,1200,1200,0,0,480,0,240,1080,0,0,1320,240,main
+      product,Hinge,,Weld,1800,600,600,0,0,600,1200,0,0,0,0,1200,1200,
+      product,Hinge,,Pack,1800,0,0,0,0,180,1620,0,0,0,0,1620,1620,
+      shift,,Day,Load,1800,1200,1200,0,0,480,0,240,1080,0,0,1320,240,main
+      shift,,Day,Weld,1800,600,600,0,0,600,1200,0,0,0,0,1200,1200,
+      shift,,Day,Pack,1800,0,0,0,0,180,1620,0,0,0,0,1620,1620,
+      product_shift,Hinge,Day,Load,1800,1200,1200,0,0,480,0,240,1080,0,0,1320,240,main
+      product_shift,Hinge,Day,Weld,1800,600,600,0,0,600,1200,0,0,0,0,1200,1200,
+      product_shift,Hinge,Day,Pack,1800,0,0,0,0,180,1620,0,0,0,0,1620,1620,
 
       """
     expect run_command("in --format csv") == CommandResult { stdout }
@@ -894,19 +894,19 @@ test "--max-pause 1s doesn't cover two seconds, and a longer fraction isn't roun
   with_example(() => {
     write_pauses(two_short_pauses)
     stdout = """
-      \u{feff}scope,product,shift,station,scheduled,bottleneck,sole,shifting,runner_up,working,waiting,blocked,down,changeover,unlogged,lost,held_up
-      all,,,Load,900,300,290,10,0,300,0,600,0,0,0,600,600
-      all,,,Weld,900,280,280,0,0,576,102,222,0,0,0,324,322
-      all,,,Pack,900,320,320,0,10,330,570,0,0,0,0,570,570
-      product,Hinge,,Load,900,300,290,10,0,300,0,600,0,0,0,600,600
-      product,Hinge,,Weld,900,280,280,0,0,576,102,222,0,0,0,324,322
-      product,Hinge,,Pack,900,320,320,0,10,330,570,0,0,0,0,570,570
-      shift,,Day,Load,900,300,290,10,0,300,0,600,0,0,0,600,600
-      shift,,Day,Weld,900,280,280,0,0,576,102,222,0,0,0,324,322
-      shift,,Day,Pack,900,320,320,0,10,330,570,0,0,0,0,570,570
-      product_shift,Hinge,Day,Load,900,300,290,10,0,300,0,600,0,0,0,600,600
-      product_shift,Hinge,Day,Weld,900,280,280,0,0,576,102,222,0,0,0,324,322
-      product_shift,Hinge,Day,Pack,900,320,320,0,10,330,570,0,0,0,0,570,570
+      \u{feff}scope,product,shift,station,scheduled,bottleneck,sole,shifting,runner_up,working,waiting,blocked,down,changeover,unlogged,lost,held_up,verdict
+      all,,,Load,900,300,290,10,0,300,0,600,0,0,0,600,600,
+      all,,,Weld,900,280,280,0,0,576,102,222,0,0,0,324,322,
+      all,,,Pack,900,320,320,0,10,330,570,0,0,0,0,570,570,main
+      product,Hinge,,Load,900,300,290,10,0,300,0,600,0,0,0,600,600,
+      product,Hinge,,Weld,900,280,280,0,0,576,102,222,0,0,0,324,322,
+      product,Hinge,,Pack,900,320,320,0,10,330,570,0,0,0,0,570,570,main
+      shift,,Day,Load,900,300,290,10,0,300,0,600,0,0,0,600,600,
+      shift,,Day,Weld,900,280,280,0,0,576,102,222,0,0,0,324,322,
+      shift,,Day,Pack,900,320,320,0,10,330,570,0,0,0,0,570,570,main
+      product_shift,Hinge,Day,Load,900,300,290,10,0,300,0,600,0,0,0,600,600,
+      product_shift,Hinge,Day,Weld,900,280,280,0,0,576,102,222,0,0,0,324,322,
+      product_shift,Hinge,Day,Pack,900,320,320,0,10,330,570,0,0,0,0,570,570,main
 
       """
     expect run_command("in --max-pause 1s --format csv") == CommandResult { stdout }
@@ -1002,7 +1002,7 @@ test "joined names put a CSV row in quotes, with or without --max-pause" with sc
       == `"06:00:00","06:01:00","60","Hinge","Day","Load + Weld + Pack",""`
 
     gain = "in --gain --format csv --semicolons {pause}"
-    expect run_command(gain).stdout.lines()[1].ends_with(`;"60";"0";"Weld + Pack";""`)
+    expect run_command(gain).stdout.lines()[1].ends_with(`;"60";"0";"Weld + Pack";"";"tie"`)
 
     // A name that needs quotes, or could run as a formula, is guarded in the same way too.
     for product in ["A, B", "A; + 1", "A + =1", `A ""B""`] {
@@ -1020,19 +1020,19 @@ test "--gain goes by the longer stretches, and a pause is still slack" with scen
     write_pauses(two_short_pauses)
     write_file("in/line.csv", "station,arms\nLoad,1\nWeld,1\nPack,2\n")
     stdout = """
-      \u{feff}scope,product,shift,station,scheduled,bottleneck,sole,shifting,runner_up,working,waiting,blocked,down,changeover,unlogged,lost,held_up,arms,limiting,saved,next_limit,advice
-      all,,,Load,900,300,104,196,0,300,0,600,0,0,0,600,600,1,300,104,Weld,
-      all,,,Weld,900,380,280,100,196,576,102,222,0,0,0,324,322,1,380,190,,best
-      all,,,Pack,900,220,220,0,110,330,570,0,0,0,0,570,570,2,220,73,,
-      product,Hinge,,Load,900,300,104,196,0,300,0,600,0,0,0,600,600,1,300,104,Weld,
-      product,Hinge,,Weld,900,380,280,100,196,576,102,222,0,0,0,324,322,1,380,190,,best
-      product,Hinge,,Pack,900,220,220,0,110,330,570,0,0,0,0,570,570,2,220,73,,
-      shift,,Day,Load,900,300,104,196,0,300,0,600,0,0,0,600,600,1,300,104,Weld,
-      shift,,Day,Weld,900,380,280,100,196,576,102,222,0,0,0,324,322,1,380,190,,best
-      shift,,Day,Pack,900,220,220,0,110,330,570,0,0,0,0,570,570,2,220,73,,
-      product_shift,Hinge,Day,Load,900,300,104,196,0,300,0,600,0,0,0,600,600,1,300,104,Weld,
-      product_shift,Hinge,Day,Weld,900,380,280,100,196,576,102,222,0,0,0,324,322,1,380,190,,best
-      product_shift,Hinge,Day,Pack,900,220,220,0,110,330,570,0,0,0,0,570,570,2,220,73,,
+      \u{feff}scope,product,shift,station,scheduled,bottleneck,sole,shifting,runner_up,working,waiting,blocked,down,changeover,unlogged,lost,held_up,arms,limiting,saved,next_limit,advice,verdict
+      all,,,Load,900,300,104,196,0,300,0,600,0,0,0,600,600,1,300,104,Weld,,
+      all,,,Weld,900,380,280,100,196,576,102,222,0,0,0,324,322,1,380,190,,best,main
+      all,,,Pack,900,220,220,0,110,330,570,0,0,0,0,570,570,2,220,73,,,
+      product,Hinge,,Load,900,300,104,196,0,300,0,600,0,0,0,600,600,1,300,104,Weld,,
+      product,Hinge,,Weld,900,380,280,100,196,576,102,222,0,0,0,324,322,1,380,190,,best,main
+      product,Hinge,,Pack,900,220,220,0,110,330,570,0,0,0,0,570,570,2,220,73,,,
+      shift,,Day,Load,900,300,104,196,0,300,0,600,0,0,0,600,600,1,300,104,Weld,,
+      shift,,Day,Weld,900,380,280,100,196,576,102,222,0,0,0,324,322,1,380,190,,best,main
+      shift,,Day,Pack,900,220,220,0,110,330,570,0,0,0,0,570,570,2,220,73,,,
+      product_shift,Hinge,Day,Load,900,300,104,196,0,300,0,600,0,0,0,600,600,1,300,104,Weld,,
+      product_shift,Hinge,Day,Weld,900,380,280,100,196,576,102,222,0,0,0,324,322,1,380,190,,best,main
+      product_shift,Hinge,Day,Pack,900,220,220,0,110,330,570,0,0,0,0,570,570,2,220,73,,,
 
       """
     expect run_command("in --max-pause 2s --gain --format csv") == CommandResult { stdout }
@@ -1281,6 +1281,51 @@ test "breaks are warned of after lost seconds, and ahead of silences and buffers
       "Pack has no rows, so all its time is unlogged.",
       buffer_warning("Weld", "Load", "98.3%"),
     ])
+  })
+}
+
+test "each row of the CSV ends with its station's part in the section's verdict" with scenarios {
+  with_example(() => {
+    write_minutes("07:30", [
+      "06:00,Weld,working", "06:00,Pack,working", "06:25,Weld,unlogged", "06:25:01,Weld,working",
+      "06:33:20,Pack,waiting", "06:50,Weld,waiting", "07:00,Weld,working", "07:00,Pack,working",
+      "07:05,Weld,waiting", "07:05,Pack,waiting", "07:10,Weld,working", "07:11:40,Weld,waiting",
+      "07:30,Weld,unlogged", "07:30,Pack,unlogged",
+    ])
+    write_file("in/line.csv", "station\nWeld\nPack\n")
+    shifts = """
+      shift,start,end
+      Day,2027-01-04 06:00:00,2027-01-04 07:00:00
+      Evening,2027-01-04 07:00:00,2027-01-04 07:10:00
+      Night,2027-01-04 07:10:00,2027-01-04 07:20:00
+      Spare,2027-01-04 07:20:00,2027-01-04 07:30:00
+      """
+    write_file("in/shifts.csv", shifts)
+    stdout = """
+      \u{feff}scope,product,shift,station,scheduled,bottleneck,sole,shifting,runner_up,working,waiting,blocked,down,changeover,unlogged,lost,held_up,verdict
+      all,,,Weld,5400,1400,1100,300,499,3399,2000,0,0,0,1,2000,0,
+      all,,,Pack,5400,2300,1501,799,0,2300,3100,0,0,0,0,3100,1100,doubtful
+      product,Hinge,,Weld,5400,1400,1100,300,499,3399,2000,0,0,0,1,2000,0,
+      product,Hinge,,Pack,5400,2300,1501,799,0,2300,3100,0,0,0,0,3100,1100,doubtful
+      shift,,Day,Weld,3600,1000,1000,0,499,2999,600,0,0,0,1,600,0,
+      shift,,Day,Pack,3600,2000,1501,499,0,2000,1600,0,0,0,0,1600,1000,doubtful
+      shift,,Evening,Weld,600,300,0,300,0,300,300,0,0,0,0,300,0,tie
+      shift,,Evening,Pack,600,300,0,300,0,300,300,0,0,0,0,300,0,tie
+      shift,,Night,Weld,600,100,100,0,0,100,500,0,0,0,0,500,0,main
+      shift,,Night,Pack,600,0,0,0,0,0,600,0,0,0,0,600,100,
+      shift,,Spare,Weld,600,0,0,0,0,0,600,0,0,0,0,600,0,
+      shift,,Spare,Pack,600,0,0,0,0,0,600,0,0,0,0,600,0,
+      product_shift,Hinge,Day,Weld,3600,1000,1000,0,499,2999,600,0,0,0,1,600,0,
+      product_shift,Hinge,Day,Pack,3600,2000,1501,499,0,2000,1600,0,0,0,0,1600,1000,doubtful
+      product_shift,Hinge,Evening,Weld,600,300,0,300,0,300,300,0,0,0,0,300,0,tie
+      product_shift,Hinge,Evening,Pack,600,300,0,300,0,300,300,0,0,0,0,300,0,tie
+      product_shift,Hinge,Night,Weld,600,100,100,0,0,100,500,0,0,0,0,500,0,main
+      product_shift,Hinge,Night,Pack,600,0,0,0,0,0,600,0,0,0,0,600,100,
+      product_shift,Hinge,Spare,Weld,600,0,0,0,0,0,600,0,0,0,0,600,0,
+      product_shift,Hinge,Spare,Pack,600,0,0,0,0,0,600,0,0,0,0,600,0,
+
+      """
+    expect run_command("in --format csv") == CommandResult { stdout }
   })
 }
 

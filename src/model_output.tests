@@ -43,17 +43,31 @@ fn gain_cells(case: Case, scope: Scope) -> List<Text> {
   })
 }
 
+fn verdict_cells(case: Case, section: Section) -> List<Text> {
+  leaders = leaders_of(section)
+  word: Text = match leaders {
+    [leader] if is_beyond_doubt(case, case.scheduled(), section.scope, leader) => "main"
+    [_] => "doubtful"
+    else => "tie"
+  }
+
+  [0, 1, 2].map(station => if leaders.has(station) { ",{word}" } else { "," })
+}
+
 pub fn expected_totals(case: Case) -> Text {
   columns = Column.all[..Column.all.size - 3]
   var rows: List<Text> = [
     "scope,product,shift,station" + columns.map(column => ",{column.name}").join(""),
   ]
   if case.shows_gain { rows[0].add(",arms,limiting,saved,next_limit,advice") }
+  rows[0].add(",verdict")
   for section in case.sections() {
     gains = gain_cells(case, section.scope)
+    verdicts = verdict_cells(case, section)
     for station, name in stations {
       numbers = columns.map(column => ",{section.seconds(station, column)}")
-      rows.push("{scope_cells(section.scope)},{name}{numbers.join("")}{gains[station]}")
+      ending = gains[station] + verdicts[station]
+      rows.push("{scope_cells(section.scope)},{name}{numbers.join("")}{ending}")
     }
   }
 

@@ -73,17 +73,47 @@ fn printed_verdicts(case: Case) -> List<(model.Scope, Text)> {
   List.filled_by(scopes.size, index => (scopes[index], "{verdicts[index]}"))
 }
 
+// Returns one column of the CSV, without its heading.
+fn printed_column(case: Case, heading: Str) -> List<Text> {
+  output = without_quotes(report_on(case, :csv).text)
+  rows = output.lines().map(row => row.split(',').list())
+  column = rows[0].find(heading) else panic("the CSV has no such column")
+  rows[1..].map(cells => "{cells[column]}")
+}
+
+test "the CSV names the same stations as the text report, with the same doubts" (
+  factory: Factory,
+  silences: Silences,
+  pauses: Pauses?,
+  shows_gain: Bool,
+) {
+  plain = Case { ..with_silences(ticks_of(factory), silences), shows_gain }
+  case = if pauses is some(limit) { with_pauses(plain, limit) } else { plain }
+  expect printed_column(case, "verdict") == printed_verdicts(case).flat_map(((_, printed)) => {
+    word: Text = match printed.cut(',').1 {
+      none => "main"
+      some(" in a tie.") => "tie"
+      some(_) => "doubtful"
+    }
+
+    stations.map(name => if printed.contains(name) { word } else { Text("") })
+  })
+}
+
 // Each guess says who was active in an unlogged tick, and repeats after five ticks.
 fn expect_plain_leaders_lead(case: Case, guesses: [[[Bool; 3]; 5]]) {
   verdicts = printed_verdicts(case)
+  cells = printed_column(case, "verdict")
   for is_active in guesses {
     truth = guessed(case.scheduled(), (station, now) => {
       if is_active[now % is_active.size][station] { :down } else { :blocked }
     })
 
-    for (scope, printed) in verdicts {
+    for index, (scope, printed) in verdicts {
       for station in 0..3 {
-        if printed == "{stations[station]}." { expect sole_leader(case, truth, scope) == station }
+        if printed == "{stations[station]}." or cells[3 * index + station] == "main" {
+          expect sole_leader(case, truth, scope) == station
+        }
       }
     }
   }
@@ -127,9 +157,8 @@ test "the gains match the model, with short dropouts" (factory: Factory, arms: [
 // Each guess has a state for each station in an unlogged tick, and repeats after five ticks.
 fn expect_plain_advice_holds(case: Case, guesses: [[[Mark; 3]; 5]]) {
   sections = case.sections()
-  output = report_on(case, :csv).text
-  for index, row in output.lines()[1..] {
-    if not row.ends_with(",best") { continue }
+  for index, advice in printed_column(case, "advice") {
+    if advice != "best" { continue }
     for marks in guesses {
       truth = guessed(case.scheduled(), (station, now) => marks[now % marks.size][station])
       expect top_savers(case, truth, sections[index / 3].scope) == [index % 3]

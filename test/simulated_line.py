@@ -118,6 +118,7 @@ for scope in ["all", "product", "shift", "product_shift"]:
 for product, slow in SLOW_STATION.items():
     section = [row for row in rows if row["scope"] == "product" and row["product"] == product]
     assert max(section, key=lambda row: int(row["bottleneck"]))["station"] == slow, section
+    assert [row["station"] for row in section if row["verdict"] == "main"] == [slow], section
 
 gains = csv_rows("--gain")
 for plain, row in zip(rows, gains, strict=True):
@@ -136,6 +137,7 @@ for truth, printed in zip(fully_logged, main_bottlenecks(), strict=True):
     assert printed == truth or printed.endswith("could hide another."), (truth, printed)
 for truth, printed in zip(gains, csv_rows("--gain"), strict=True):
     assert printed["advice"] != "best" or truth["advice"] == "best", (truth, printed)
+    assert printed["verdict"] != "main" or truth["verdict"] == "main", (truth, printed)
 
 with open("full.csv", newline="") as file:
     write("states.csv", with_pauses(csv.reader(file)))

@@ -19,6 +19,7 @@
 13. `--max-pause` never changes a station's time in any state, or its Lost time.
 14. The warning that parts may have piled up is given exactly when the first section's advice names one station, and a later one was active for at least 90% of the scheduled time. It comes last, for text and CSV but not the timeline, and changes no advice, number or exit code.
 15. The warning of breaks is given exactly when a break shares no second with any row of shifts.csv, or covers all of one row. It's given once, in every format, after that of lost seconds and ahead of the others, and changes no advice, number or exit code.
+16. The CSV's `verdict` agrees with the text report's "Main bottleneck" line, with or without `--gain`. So a station that's marked `main` would still lead alone, whatever happened in the unlogged seconds.
 
 ## Other rules
 - A stretch is judged by all its active, scheduled seconds, and not by how long it has run so far. A change of shift or product doesn't end it, but without `--max-pause`, one unlogged second does.

@@ -54,6 +54,10 @@ The exit code is 1 for a mistake in a file, 2 for a wrong option or a file that 
 if the output was lost, or 141 if that's because its pipe was closed. Warnings go to standard error,
 and head the text report too.
 
+Each row of `--format csv` ends with a column `verdict`. For a station that the section's "Main
+bottleneck" line names, it's `main`, `doubtful` or `tie`, and for the others it's empty. Read it before
+you go by the seconds, since a `doubtful` lead may only come from unlogged time.
+
 Names in CSV output match the input, except that one which could run as a formula gets a `'` before
 it. Excel may show a name like `007` as a number, or `3-4` as a date, unless that column is imported
 as text.
@@ -180,9 +184,9 @@ A sole leader is doubted as above, by its least and the others' most Saved. A ti
 and nobody is advised if every Saved is 0. The advice can differ from "Main bottleneck", which still
 goes by bottleneck time.
 
-In CSV, each row also gets `arms`, `limiting`, `saved`, `next_limit` and `advice`. The last is `best`,
-`doubtful` or `tie` for a station that the section's advice names. `--gain` works with every other
-option but `--format timeline`.
+In CSV, each row also gets `arms`, `limiting`, `saved`, `next_limit` and `advice`, ahead of `verdict`.
+`advice` is `best`, `doubtful` or `tie` for a station that the section's advice names. `--gain` works
+with every other option but `--format timeline`.
 
 ## What's proved and what's tested
 The rules below are proved for any schedule, rows and options, once those have been read. Two limits
@@ -222,7 +226,7 @@ The leader:
   most, and nobody only when no station has any.
 - A sole leader is named without doubt exactly when its least is more than every other station's
   most. It would then still lead alone under the same `--max-pause`, whatever each station did in each
-  unlogged second.
+  unlogged second. So would a station whose `verdict` in CSV is `main`.
 - If no second of the whole schedule is unlogged, no leader is doubted, by bottleneck time or by Saved.
 
 With `--gain`:

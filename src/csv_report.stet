@@ -5,6 +5,7 @@ import ./analysis { Analysis }
 import ./gain { Estimate }
 import ./local_time
 import ./sections { Scope, Section }
+import ./verdict { Verdict }
 
 const header: List<Text> = [
   "scope", "product", "shift", "station", "scheduled", "bottleneck", "sole", "shifting",
@@ -26,21 +27,28 @@ fn scope_cells(scope: Scope) -> List<Text> {
   }
 }
 
-fn gain_cells(estimate: Estimate, station: Size, stations: [Text]) -> List<Text> {
-  saving = estimate.savings[station]
-  advice = match estimate.advice {
-    :clear(leader) if leader == station => "best"
+// The cell is empty unless the verdict names the station.
+fn standing(found: Verdict, station: Size, if_clear: Str) -> Text {
+  match found {
+    :clear(leader) if leader == station => if_clear
     :doubtful(leader) if leader == station => "doubtful"
     :tie(tied) if tied.has(station) => "tie"
     :clear(_) | :doubtful(_) | :tie(_) | :nobody => ""
   }
+}
 
+pub fn verdict_cell(found: Verdict, station: Size) -> Text {
+  standing(found, station, if_clear: "main")
+}
+
+fn gain_cells(estimate: Estimate, station: Size, stations: [Text]) -> List<Text> {
+  saving = estimate.savings[station]
   [
     "{saving.arms}",
     "{saving.limiting}",
     "{saving.saved}",
     saving.next_limit_names(stations),
-    advice,
+    standing(estimate.advice, station, if_clear: "best"),
   ]
 }
 
@@ -54,15 +62,16 @@ fn row_text(cells: [Text], separator: csv.Separator) -> Text {
   writer.take_text()
 }
 
-// With --gain, each section has an estimate.
+// Each section has a verdict, and with --gain, an estimate.
 pub fn totals(
   sections: [Section],
+  verdicts: [Verdict],
   estimates: List<Estimate>?,
   stations: [Text],
   separator: csv.Separator,
 ) -> Text {
-  var text = byte_order_mark
-    + row_text(if estimates is none { header } else { header + gain_header }, separator)
+  headings = if estimates is none { header } else { header + gain_header }
+  var text = byte_order_mark + row_text(headings + ["verdict"], separator)
   for index, section in sections {
     for station, tally in section.summary.tallies {
       numbers = [
@@ -83,6 +92,7 @@ pub fn totals(
       var cells =
         scope_cells(section.scope) + [stations[station]] + numbers.map(number => "{number}")
       if estimates is some(found) { cells.append(gain_cells(found[index], station, stations)) }
+      cells.push(verdict_cell(verdicts[index], station))
       text.add(row_text(cells, separator))
     }
   }

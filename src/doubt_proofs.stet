@@ -1,6 +1,7 @@
 // Proves that the rule for doubting a leader does its job. Nothing here is built into the program.
 import ./analysis { Analysis }
 import ./bounds { filled_in, is_longest_if, least, most, stretch_if, time_if }
+import ./csv_report { verdict_cell }
 import ./roles { Grid }
 import ./sections { Section, sections_of }
 import ./states { State }
@@ -71,6 +72,28 @@ pub proof fn plain_leader_really_leads(
 
   // The rival had no more than its most.
   time_is_bounded(truth, log, sections[index].slices, rival)
+}
+
+// So would a station that's marked `main` in CSV.
+pub proof fn main_station_really_leads(
+  truth: Grid,
+  log: Grid,
+  sections: [Section],
+  index: Size,
+  marked: Size,
+  rival: Int,
+) {
+  require could_be(truth, log), index < sections.size
+  require every section in sections {
+    every slice in section.slices { slice < log.seconds.size }
+  }
+
+  require verdict_cell(verdicts_of(log, sections)[index], marked) == "main"
+  require 0 <= rival < log.states.size, rival != marked
+  claim true_time(truth, log, sections[index].slices, marked)
+    > true_time(truth, log, sections[index].slices, rival)
+
+  plain_leader_really_leads(truth, log, sections, index, marked, rival)
 }
 
 proof fn time_is_bounded(truth: Grid, log: Grid, chosen: [Size], station: Int) {

@@ -121,7 +121,7 @@ pub fn make(sheets: Sheets, settings: Settings) -> Report {
       if settings.format is :text {
         text_report.render(sections, verdicts, estimates, stations, warnings)
       } else {
-        csv_report.totals(sections, estimates, stations, settings.separator)
+        csv_report.totals(sections, verdicts, estimates, stations, settings.separator)
       }
     }
     :timeline => csv_report.timeline(analysis, stations, settings.local, settings.separator)

@@ -246,7 +246,7 @@ The warnings:
   one was active for at least 90% of the scheduled time. The station that's chosen for it is the most
   active later one, or the earliest of those that tie.
 
-The proofs begin after the text is parsed, and end at the totals and verdicts, before they're worded.
+The proofs begin after the text is parsed, and end at the totals and verdicts, before they're laid out.
 These are only tested:
 - reading files, times, arms and options, and refusing a mistake with its file and line
 - that `working`, `down` and `changeover` all count as active
@@ -257,7 +257,8 @@ These are only tested:
 - giving the warning when lost seconds are suspected, whatever the format and the options
 - the warnings' words, their order, the formats that get them, and that they change nothing else
 - that the warning of piled-up parts goes by the first section, and that each break keeps its line
-- the other warnings, the timeline, and handing the right totals and verdict to each part that's
+- that `verdict` agrees with the text report
+- the warnings of silences, the timeline, and handing the right totals and verdict to each part that's
   printed
 
 The text report, the CSV, the timeline and the warnings are compared in full with a slow model, on
@@ -265,8 +266,9 @@ generated factories of three stations. Those include `--gain`, `--max-pause`, bo
 silences, rows out of order, fractions of a second, each form of time, and zones whose clocks change
 during a shift. The built program also has to find and advise the slow arm in a simulated line of
 eight, to see past a pause before every part with `--max-pause`, and to warn when that line's log
-loses its seconds. Nothing checks Gain against what a real arm adds. Indexes and sums that aren't
-proved safe are checked as the program runs, and stop it if they fail.
+loses its seconds. In simulated lines of three whose buffers keep filling, only the slowest station may
+be advised without a warning. Nothing checks Gain against what a real arm adds. Indexes and sums that
+aren't proved safe are checked as the program runs, and stop it if they fail.
 
 The whole log is held in memory. A simulated year of eight arms, 11 million rows, took 0.9 GB, and
-9 seconds for the report or 7 for CSV. `--gain` adds about 2 seconds, and `--max-pause` about 1.
+about 8 seconds for the report or CSV. `--gain` adds about 2 seconds, and `--max-pause` about 1.

@@ -97,6 +97,7 @@ pub fn make(sheets: Sheets, settings: Settings) -> Report {
 
   // This has to come before the analysis, which applies the options to the logs.
   if lost_seconds.is_suspected(logs, settings.local) { warnings.push(lost_seconds.warning) }
+
   if misplaced_breaks.warning(plan.schedule, plan.break_lines) is some(warning) {
     warnings.push(warning)
   }

@@ -31,7 +31,8 @@ Times look like `2027-01-04 06:00:00` or `04-01-2027 06:00`. They're in Danish t
 A state lasts until the station's next row. Time before its first row and after its last is
 unlogged, so end its log with an `unlogged` row, or say how long the loggers ran with
 `--logged-until "2027-01-04 15:00"`. If a logger can drop out without saying so, `--max-silence 30m`
-treats every longer gap between two rows as unlogged.
+treats every longer gap between two rows as unlogged. Without that option, a gap of over an hour gets
+a warning, but a logger that's silent for up to an hour gets none.
 
 If a station has two states at the same time, the later row wins, so its rows then have to be oldest
 first, or the log is refused. If the newest come first, reverse the rows. **Don't sort them by time,**

@@ -10,45 +10,24 @@ import ./model_output {
   break_warning, buffer_warning, expected_text, expected_timeline, expected_totals,
   expected_warnings, lost_seconds_warning, without_padding, without_quotes,
 }
-
-const line_csv: Str = embed "../example/line.csv"
-const shifts_csv: Str = embed "../example/shifts.csv"
-const breaks_csv: Str = embed "../example/breaks.csv"
-const runs_csv: Str = embed "../example/runs.csv"
-const states_csv: Str = embed "../example/states.csv"
-const example_report: Str = embed "../example/report.txt"
-
-fn with_example(scene: fn()) {
-  scenarios.run(
-    main,
-    autostart: false,
-    files: [
-      ("in/line.csv", line_csv),
-      ("in/shifts.csv", shifts_csv),
-      ("in/breaks.csv", breaks_csv),
-      ("in/runs.csv", runs_csv),
-      ("in/states.csv", states_csv),
-    ],
-    scene,
-  )
+import ./scenes/inputs { example }
+import ./scenes/outputs {
+  example_report, plainly, refusal, verdict_lines, warning_lines, whole_report,
 }
 
-fn refusal(exit_code: u8, message: Str) -> CommandResult {
-  CommandResult { exit_code, stderr: "bottleneck: {message}\n" }
-}
-
-fn warning_lines(warnings: [Text]) -> Text {
-  warnings.map(warning => "bottleneck: warning: {warning}\n").join("")
+// Only this module can name main, so the tests in scenes/ start it through here.
+pub fn with_folder(files: [(Str, [u8])], scene: fn()) {
+  scenarios.run(main, autostart: false, files: files, scene: scene)
 }
 
 test "the example gives its report" with scenarios {
-  with_example(() => {
+  example.install(() => {
     expect run_command("in") == CommandResult { stdout: example_report }
   })
 }
 
 test "the totals can be printed as CSV, in seconds" with scenarios {
-  with_example(() => {
+  example.install(() => {
     output = run_command("in --format csv").stdout
     rows = output.lines()
     expect rows.size == 1 + 8 * 3
@@ -59,7 +38,7 @@ test "the totals can be printed as CSV, in seconds" with scenarios {
 }
 
 test "the timeline shows each move of the bottleneck, and leaves out the break" with scenarios {
-  with_example(() => {
+  example.install(() => {
     output = run_command("in --format timeline").stdout
     expect output.replace("2027-01-04 ", "").replace(":00+01:00", "") == """
       \u{feff}start,end,seconds,product,shift,bottleneck,runner_up
@@ -77,7 +56,7 @@ test "the timeline shows each move of the bottleneck, and leaves out the break" 
 }
 
 test "a mistake in a file exits with 1, and prints no report" with scenarios {
-  with_example(() => {
+  example.install(() => {
     write_file("in/shifts.csv", "shift,start,end\n")
     expect run_command("in") == refusal(1, "shifts.csv, line 1: no time is scheduled")
     write_file("in/line.csv", "station\nLoad\nPack\n")
@@ -89,7 +68,7 @@ test "a mistake in a file exits with 1, and prints no report" with scenarios {
 }
 
 test "a missing file or a wrong option exits with 2" with scenarios {
-  with_example(() => {
+  example.install(() => {
     expect run_command("x") == refusal(2, `"x/line.csv": no such file or folder`)
     expect run_command("").exit_code == 2
     expect run_command("in --zone Jutland").exit_code == 2
@@ -97,7 +76,7 @@ test "a missing file or a wrong option exits with 2" with scenarios {
 }
 
 test "a time with no offset is in the chosen zone" with scenarios {
-  with_example(() => {
+  example.install(() => {
     write_file("in/breaks.csv", "break,start,end\nCoffee,2027-01-04T13:30Z,2027-01-04T13:40Z\n")
     expect run_command("in --zone UTC").stdout == example_report
     expect run_command("in").stdout != example_report
@@ -105,7 +84,7 @@ test "a time with no offset is in the chosen zone" with scenarios {
 }
 
 test "silences are warned of, and the options settle them" with scenarios {
-  with_example(() => {
+  example.install(() => {
     write_file("in/line.csv", "station\nWeld\n")
     write_file("in/states.csv", "time,station,state\n2027-01-04 13:00,Weld,working\n")
     warning = "Weld's last row is at 2027-01-04 13:00:00+01:00, so the 110:00 scheduled after it "
@@ -124,7 +103,7 @@ test "silences are warned of, and the options settle them" with scenarios {
 }
 
 test "a reader that goes away ends the tool with 141" with scenarios {
-  with_example(() => {
+  example.install(() => {
     process = start_command("in")
     process.close_output()
     expect process.wait_for_exit(1m) == 141
@@ -142,156 +121,6 @@ fn write_hour(stations: [Str], log: [Text]) {
   write_file("in/states.csv", "time,station,state\n{rows.join("")}")
 }
 
-// Weld works for the whole hour, but its logger misses one second. Load works for a part of it.
-fn write_dropout(load_starts: Str, load_stops: Str) {
-  write_hour(
-    ["Load", "Weld"],
-    [
-      "06:00,Load,blocked",
-      "{load_starts},Load,working",
-      "{load_stops},Load,blocked",
-      "07:00,Load,unlogged",
-      "06:00,Weld,working",
-      "06:30,Weld,unlogged",
-      "06:30:01,Weld,working",
-      "07:00,Weld,unlogged",
-    ],
-  )
-}
-
-test "a lead that comes from a rival's one-second dropout is doubted" with scenarios {
-  with_example(() => {
-    write_dropout("06:10", "06:50")
-    warning = buffer_warning("Weld", "Load", "100.0%")
-    section = """
-      Main bottleneck: Load, though the unlogged time could hide another.
-      Scheduled 60:00, of which 0:00 had no bottleneck.
-      For 0:01, at least one station was unlogged and couldn't be compared.
-
-      Station  Rank  Bottleneck  Share   Sole  Shifting  Runner-up
-      Load        1       40:00  66.7%   0:01     39:59       0:00
-      Weld        2       20:00  33.3%  20:00      0:00      39:59
-
-      Station  Working  Waiting  Blocked  Down  Changeover  Unlogged  |   Lost  Held up
-      Load       40:00     0:00    20:00  0:00        0:00      0:00  |  20:00    20:00
-      Weld       59:59     0:00     0:00  0:00        0:00      0:01  |   0:00     0:00
-      """
-    stdout = """
-      Shifting bottleneck report. Times are minutes:seconds.
-      Load leads, but too much is unlogged to be sure that an arm belongs there.
-      Warning: {warning}
-
-      == All products and shifts ==
-      {section}
-
-      == Product Hinge, all shifts ==
-      {section}
-
-      == All products, shift Day ==
-      {section}
-
-      == Product Hinge, shift Day ==
-      {section}
-
-      """
-    expect run_command("in") == CommandResult { stdout, stderr: warning_lines([warning]) }
-  })
-}
-
-// Returns the advice, and then the line that names the main bottleneck in each section.
-fn verdict_lines(command: Str, warnings: [Text] = []) -> List<Text> {
-  outcome = run_command(command)
-  expect outcome.exit_code == 0 and outcome.stderr == warning_lines(warnings)
-  lines = outcome.stdout.lines().map(line => "{line}")
-  [lines[1]] + lines.filter(line => line.starts_with("Main bottleneck: "))
-}
-
-fn plainly(name: Str) -> List<Text> {
-  ["One more arm should help most at {name}."] + List.filled(4, "Main bottleneck: {name}.")
-}
-
-fn doubtfully(name: Str, sections: Size = 4) -> List<Text> {
-  ["{name} leads, but too much is unlogged to be sure that an arm belongs there."]
-    + List.filled(sections, "Main bottleneck: {name}, though the unlogged time could hide another.")
-}
-
-test "a dropout that can't change the leader casts no doubt" with scenarios {
-  with_example(() => {
-    write_dropout("06:25", "06:35")
-    expect verdict_lines("in") == plainly("Weld")
-  })
-}
-
-test "a dropout in one shift casts doubt on another that's fully logged" with scenarios {
-  with_example(() => {
-    write_dropout("06:10", "06:50")
-    write_file(
-      "in/shifts.csv",
-      """
-        shift,start,end
-        Night,2027-01-04 06:00,2027-01-04 06:30
-        Day,2027-01-04 06:30,2027-01-04 07:00
-        """,
-    )
-    expect verdict_lines("in", [buffer_warning("Weld", "Load", "100.0%")])
-      == doubtfully("Load", sections: 6)
-  })
-}
-
-// Weld works until its log ends at 06:30, and Load is blocked until its own log ends.
-fn write_short_logs(load_ends: Str) {
-  write_hour(
-    ["Load", "Weld"],
-    [
-      "06:00,Load,blocked",
-      "{load_ends},Load,unlogged",
-      "06:00,Weld,working",
-      "06:30,Weld,unlogged",
-    ],
-  )
-}
-
-test "the leader's least has to be more than a rival's most, and not just equal" with scenarios {
-  with_example(() => {
-    write_short_logs("07:00")
-    expect verdict_lines("in") == plainly("Weld")
-    write_short_logs("06:30:01")
-    expect verdict_lines("in") == plainly("Weld")
-    write_short_logs("06:30")
-    expect verdict_lines("in") == doubtfully("Weld")
-  })
-}
-
-test "time that --max-silence drops casts doubt too" with scenarios {
-  with_example(() => {
-    write_hour(
-      ["Load", "Weld"],
-      ["05", "15", "25", "35", "45"].map(minute => "06:{minute},Load,working")
-        + ["00", "10", "20", "31", "40", "50"].map(minute => "06:{minute},Weld,working")
-        + [
-          "06:00,Load,blocked", "06:55,Load,blocked", "07:00,Load,unlogged", "07:00,Weld,unlogged",
-        ],
-    )
-    expect verdict_lines("in") == plainly("Weld")
-    expect verdict_lines("in --max-silence 10m") == doubtfully("Load")
-  })
-}
-
-test "a third station's dropout could hand the lead to one that's fully logged" with scenarios {
-  with_example(() => {
-    write_hour(
-      ["Load", "Weld", "Pack"],
-      [
-        "06:00,Load,working", "06:15,Load,blocked", "06:16,Load,working", "06:26,Load,blocked",
-        "07:00,Load,unlogged", "06:00,Weld,waiting", "06:30,Weld,working", "06:50,Weld,waiting",
-        "07:00,Weld,unlogged", "06:00,Pack,waiting", "06:15,Pack,working", "06:21,Pack,unlogged",
-        "06:21:01,Pack,working", "06:27,Pack,waiting", "07:00,Pack,unlogged",
-      ],
-    )
-    expect verdict_lines("in") == doubtfully("Load")
-  })
-}
-
 // Replaces the example with one shift from 06:00 until `end`. The rows are given without a date.
 fn write_minutes(end: Str, log: [Text], is_danish: Bool = false) {
   (date, separator) = if is_danish { ("04-01-2027", ";") } else { ("2027-01-04", ",") }
@@ -304,22 +133,6 @@ fn write_minutes(end: Str, log: [Text], is_danish: Bool = false) {
   write_file("in/states.csv", "time,station,state\n{rows.join("")}".replace(",", separator))
 }
 
-// What's printed for one product and one shift, when all four sections read the same.
-fn whole_report(advice: Str, warnings: [Text], section: Str) -> CommandResult {
-  titles = [
-    "All products and shifts",
-    "Product Hinge, all shifts",
-    "All products, shift Day",
-    "Product Hinge, shift Day",
-  ]
-  CommandResult {
-    stdout: "Shifting bottleneck report. Times are minutes:seconds.\n{advice}\n"
-      + warnings.map(warning => "Warning: {warning}\n").join("")
-      + titles.map(title => "\n== {title} ==\n{section}\n").join(""),
-    stderr: warning_lines(warnings),
-  }
-}
-
 const log_with_seconds: List<Text> = [
   "06:00:00,Load,blocked", "06:00:00,Weld,waiting", "06:00:05,Weld,working",
   "06:00:40,Load,working", "06:00:55,Weld,waiting", "06:01:05,Weld,working",
@@ -329,7 +142,7 @@ const log_with_seconds: List<Text> = [
 ]
 
 test "a log that has its seconds names Weld, with no warning" with scenarios {
-  with_example(() => {
+  example.install(() => {
     write_minutes("06:03:00", log_with_seconds, is_danish: true)
     section = """
       Main bottleneck: Weld.
@@ -348,7 +161,7 @@ test "a log that has its seconds names Weld, with no warning" with scenarios {
 }
 
 test "the same log without its seconds names Load, with a warning" with scenarios {
-  with_example(() => {
+  example.install(() => {
     write_minutes("06:03", log_with_seconds.map(row => "{row[..5]}{row[8..]}"), is_danish: true)
     section = """
       Main bottleneck: Load.
@@ -368,7 +181,7 @@ test "the same log without its seconds names Load, with a warning" with scenario
 }
 
 test "a repeated row, or two stations in one minute, is no sign of lost seconds" with scenarios {
-  with_example(() => {
+  example.install(() => {
     write_minutes(
       "06:10",
       [
@@ -402,7 +215,7 @@ const whole_minute_log: List<Text> = [
 ]
 
 test "a log in which one time kept its seconds gets no warning" with scenarios {
-  with_example(() => {
+  example.install(() => {
     var log = whole_minute_log
     log.insert(5, "06:08:30,Weld,down")
     write_minutes("06:10:00", log)
@@ -426,7 +239,7 @@ test "a log in which one time kept its seconds gets no warning" with scenarios {
 const lost_seconds_line: Text = "bottleneck: warning: {lost_seconds_warning}\n"
 
 test "CSV output has the warning on standard error only, and its names as given" with scenarios {
-  with_example(() => {
+  example.install(() => {
     write_minutes("06:10:00", whole_minute_log)
     timeline = """
       \u{feff}start,end,seconds,product,shift,bottleneck,runner_up
@@ -456,7 +269,7 @@ test "CSV output has the warning on standard error only, and its names as given"
 }
 
 test "lost seconds are warned of first, even from rows outside the schedule" with scenarios {
-  with_example(() => {
+  example.install(() => {
     write_minutes("06:10:00", [
       "05:58:00,Load,waiting", "05:58:00,Load,blocked", "06:00:00,Weld,working",
       "06:04:00,Load,working", "06:05:00,Weld,working", "06:07:00,Load,blocked",
@@ -487,7 +300,7 @@ test "lost seconds are warned of first, even from rows outside the schedule" wit
 
 // The option drops the state in the second row, which is then like the first or unlike it.
 test "--max-silence neither brings nor hides the warning of lost seconds" with scenarios {
-  with_example(() => {
+  example.install(() => {
     rest: List<Text> = ["06:00,Load,down", "06:10,Load,unlogged", "06:10,Weld,unlogged"]
     write_minutes("06:10", ["06:00,Load,down"] + rest)
     expect run_command("in --max-silence 5m").stderr == ""
@@ -497,7 +310,7 @@ test "--max-silence neither brings nor hides the warning of lost seconds" with s
 }
 
 test "seconds in the other files don't hide the warning of lost seconds" with scenarios {
-  with_example(() => {
+  example.install(() => {
     write_minutes("06:09:30", whole_minute_log)
     write_file("in/breaks.csv", "break,start,end\nTea,2027-01-04 06:06:10,2027-01-04 06:08:20\n")
     expect run_command("in").stderr == lost_seconds_line
@@ -514,7 +327,7 @@ fn clash_refusal(line: Int, other_line: Int) -> CommandResult {
 }
 
 test "a log that's refused gets no warning of lost seconds" with scenarios {
-  with_example(() => {
+  example.install(() => {
     write_minutes("06:10", whole_minute_log.reversed())
     expect run_command("in") == clash_refusal(line: 5, other_line: 4)
     write_minutes("06:10", whole_minute_log)
@@ -536,7 +349,7 @@ const log_with_fault: List<Text> = [
 ]
 
 test "--gain advises Weld, when the main bottleneck was mostly down" with scenarios {
-  with_example(() => {
+  example.install(() => {
     write_three_stations("06:30", log_with_fault)
     advice = "One more arm should help most at Weld, for about 15.4% more output."
     section = """
@@ -565,7 +378,7 @@ test "--gain advises Weld, when the main bottleneck was mostly down" with scenar
 }
 
 test "--gain adds up the products' savings, and names the next limit of each" with scenarios {
-  with_example(() => {
+  example.install(() => {
     write_three_stations("06:45", [
       "06:00,Load,blocked", "06:00,Weld,working", "06:00,Pack,waiting", "06:02,Load,working",
       "06:05,Pack,working", "06:08,Pack,waiting", "06:24,Load,blocked", "06:29,Pack,working",
@@ -667,7 +480,7 @@ test "--gain adds up the products' savings, and names the next limit of each" wi
 }
 
 test "--gain may doubt its leader, even where the main bottleneck is plain" with scenarios {
-  with_example(() => {
+  example.install(() => {
     write_three_stations("06:25", [
       "06:00,Load,down", "06:00,Weld,waiting", "06:00,Pack,waiting", "06:15,Load,working",
       "06:19,Load,unlogged", "06:20,Load,blocked", "06:20,Weld,working", "06:25,Load,unlogged",
@@ -701,7 +514,7 @@ test "--gain may doubt its leader, even where the main bottleneck is plain" with
 }
 
 test "--gain finds a tie between stations with different numbers of arms" with scenarios {
-  with_example(() => {
+  example.install(() => {
     write_minutes("06:15", [
       "06:00,Load,working", "06:00,Weld,waiting", "06:00,Pack,waiting", "06:06,Load,blocked",
       "06:06,Weld,working", "06:15,Load,unlogged", "06:15,Weld,unlogged", "06:15,Pack,unlogged",
@@ -733,7 +546,7 @@ test "--gain finds a tie between stations with different numbers of arms" with s
 }
 
 test "--gain advises nobody, when two stations limit the line together" with scenarios {
-  with_example(() => {
+  example.install(() => {
     write_three_stations("06:10", [
       "06:00,Load,working", "06:00,Weld,working", "06:00,Pack,waiting", "06:04,Pack,working",
       "06:10,Load,unlogged", "06:10,Weld,unlogged", "06:10,Pack,unlogged",
@@ -764,7 +577,7 @@ test "--gain advises nobody, when two stations limit the line together" with sce
 }
 
 test "--gain adds five columns to the CSV, ahead of the verdict" with scenarios {
-  with_example(() => {
+  example.install(() => {
     write_minutes("06:30", [
       "06:00,Load,working", "06:00,Weld,waiting", "06:00,Oven,waiting", "06:08:01,Load,blocked",
       "06:08:01,Weld,changeover", "06:10,Weld,working", "06:20,Weld,blocked",
@@ -810,7 +623,7 @@ test "--gain adds five columns to the CSV, ahead of the verdict" with scenarios 
 }
 
 test "a wrong number of arms is refused with --gain, and ignored without it" with scenarios {
-  with_example(() => {
+  example.install(() => {
     write_minutes("06:30", log_with_fault)
     write_file("in/line.csv", "station,arms\nLoad,1\nWeld,two\nPack,1\n")
     expect run_command("in --gain")
@@ -836,14 +649,14 @@ test "a wrong number of arms is refused with --gain, and ignored without it" wit
 }
 
 test "without --gain, the arms may be empty or come twice" with scenarios {
-  with_example(() => {
+  example.install(() => {
     write_file("in/line.csv", "arms,station,arms\n0,Load,\n,Weld,0\n100,Pack,3\n")
     expect run_command("in") == CommandResult { stdout: example_report }
   })
 }
 
 test "--gain with the timeline is a wrong option" with scenarios {
-  with_example(() => {
+  example.install(() => {
     expect run_command("in --gain --format timeline")
       == refusal(2, "--gain can't be used with --format timeline")
   })
@@ -867,7 +680,7 @@ const two_short_pauses: List<Text> = [
 ]
 
 test "--max-pause names the station whose work was chopped up" with scenarios {
-  with_example(() => {
+  example.install(() => {
     write_pauses(two_short_pauses)
     section = """
       Main bottleneck: Weld.
@@ -885,13 +698,13 @@ test "--max-pause names the station whose work was chopped up" with scenarios {
       """
     expect run_command("in --max-pause 2s")
       == whole_report("One more arm should help most at Weld.", [], section)
-    expect verdict_lines("in") == plainly("Pack")
+    expect verdict_lines(run_command("in")) == plainly("Pack")
   })
 }
 
 test "--max-pause 1s doesn't cover two seconds, and a longer fraction isn't rounded"
     with scenarios {
-  with_example(() => {
+  example.install(() => {
     write_pauses(two_short_pauses)
     stdout = """
       \u{feff}scope,product,shift,station,scheduled,bottleneck,sole,shifting,runner_up,working,waiting,blocked,down,changeover,unlogged,lost,held_up,verdict
@@ -924,7 +737,7 @@ fn short_timeline(options: Str) -> Text {
 }
 
 test "a pause of two states ends a stretch if they're too long together" with scenarios {
-  with_example(() => {
+  example.install(() => {
     write_pauses([
       "06:01:40,Weld,working", "06:03:20,Weld,blocked", "06:03:21,Weld,waiting",
       "06:03:23,Weld,working", "06:04:38,Weld,blocked", "06:04:40,Weld,waiting",
@@ -943,7 +756,7 @@ test "a pause of two states ends a stretch if they're too long together" with sc
 }
 
 test "a pause adds nothing to a stretch, so it can't break a tie" with scenarios {
-  with_example(() => {
+  example.install(() => {
     write_pauses([
       "06:03:07,Weld,down", "06:04:10,Weld,blocked", "06:04:11,Weld,waiting",
       "06:04:13,Weld,working",
@@ -965,7 +778,7 @@ test "a pause adds nothing to a stretch, so it can't break a tie" with scenarios
 }
 
 test "a stretch goes on past a pause that has a break and a new product in it" with scenarios {
-  with_example(() => {
+  example.install(() => {
     write_pauses(["06:01:40,Weld,working", "06:03:19,Weld,waiting", "06:04:21,Weld,working"])
     write_file("in/breaks.csv", "break,start,end\nTea,2027-01-04 06:03:20,2027-01-04 06:04:20\n")
     runs = """
@@ -992,7 +805,7 @@ test "a stretch goes on past a pause that has a break and a new product in it" w
 }
 
 test "joined names put a CSV row in quotes, with or without --max-pause" with scenarios {
-  with_example(() => {
+  example.install(() => {
     write_three_stations("06:01", ["Load", "Weld", "Pack"].flat_map(name => [
       "06:00,{name},working",
       "06:01,{name},unlogged",
@@ -1016,7 +829,7 @@ test "joined names put a CSV row in quotes, with or without --max-pause" with sc
 }
 
 test "--gain goes by the longer stretches, and a pause is still slack" with scenarios {
-  with_example(() => {
+  example.install(() => {
     write_pauses(two_short_pauses)
     write_file("in/line.csv", "station,arms\nLoad,1\nWeld,1\nPack,2\n")
     stdout = """
@@ -1042,7 +855,7 @@ test "--gain goes by the longer stretches, and a pause is still slack" with scen
 const not_whole_seconds: Str = "--max-pause: round up to whole seconds (see --help)"
 
 test "a --max-pause of 1.2s is refused, and 2s covers pauses of that length" with scenarios {
-  with_example(() => {
+  example.install(() => {
     write_minutes("06:04:30", [
       "06:00:00,Weld,working", "06:00:00,Pack,working", "06:00:30,Weld,waiting",
       "06:00:31.2,Weld,working", "06:01:01.2,Weld,waiting", "06:01:02.4,Weld,working",
@@ -1055,7 +868,7 @@ test "a --max-pause of 1.2s is refused, and 2s covers pauses of that length" wit
     ])
     write_file("in/line.csv", "station\nWeld\nPack\n")
     for length in ["2s", "2.0s", "2000ms", "0.5m"] {
-      expect verdict_lines("in --max-pause {length}") == plainly("Weld")
+      expect verdict_lines(run_command("in --max-pause {length}")) == plainly("Weld")
     }
 
     expect run_command("in --max-silence 200.5s") == run_command("in --max-silence 200s")
@@ -1066,7 +879,7 @@ test "a --max-pause of 1.2s is refused, and 2s covers pauses of that length" wit
 }
 
 test "a --max-pause that's under a second, or can't be read, is a wrong option" with scenarios {
-  with_example(() => {
+  example.install(() => {
     expect run_command("in --max-pause 0s")
       == refusal(2, "--max-pause: has to be at least 1s (see --help)")
     expect run_command("in --max-pause 999ms") == refusal(2, not_whole_seconds)
@@ -1079,7 +892,7 @@ test "a --max-pause that's under a second, or can't be read, is a wrong option" 
 }
 
 test "a busy station after the advised one is warned of, except in the timeline" with scenarios {
-  with_example(() => {
+  example.install(() => {
     write_hour(
       ["Weld", "Pack"],
       [
@@ -1109,7 +922,7 @@ test "a busy station after the advised one is warned of, except in the timeline"
 
 test "the warning of a buffer goes by --gain's advice, and names the first that ties"
     with scenarios {
-  with_example(() => {
+  example.install(() => {
     write_hour(
       [],
       [
@@ -1152,13 +965,14 @@ test "the warning of a buffer goes by --gain's advice, and names the first that 
       """
     expect run_command("in --gain")
       == whole_report(advice, [buffer_warning("Drill", "Weld", "90.0%")], section)
-    expect verdict_lines("in", [buffer_warning("Drill", "Load", "90.0%")]) == plainly("Load")
+    expect verdict_lines(run_command("in"), [buffer_warning("Drill", "Load", "90.0%")])
+      == plainly("Load")
   })
 }
 
 // Each break also comes within a second of touching no shift, or of covering a whole one.
 test "a busy earlier station, or a later one that only rounds to 90%, is no sign" with scenarios {
-  with_example(() => {
+  example.install(() => {
     write_hour(
       ["Load", "Weld", "Pack"],
       [
@@ -1179,13 +993,14 @@ test "a busy earlier station, or a later one that only rounds to 90%, is no sign
       """
     write_file("in/shifts.csv", shifts)
     write_file("in/breaks.csv", breaks)
-    expect verdict_lines("in") == plainly("Weld") + List.filled(2, "Main bottleneck: Weld.")
+    expect verdict_lines(run_command("in"))
+      == plainly("Weld") + List.filled(2, "Main bottleneck: Weld.")
     expect run_command("in").stdout.contains("Pack       45:00     5:01     0:00  0:00")
   })
 }
 
 test "a newest-first log with two states in one second is told to reverse its rows" with scenarios {
-  with_example(() => {
+  example.install(() => {
     write_minutes("06:02", [
       "06:02:00,Pack,unlogged", "06:02:00,Weld,unlogged", "06:01:40,Pack,waiting",
       "06:01:30,Pack,working", "06:01:30,Weld,working", "06:01:30,Weld,waiting",
@@ -1200,7 +1015,7 @@ test "a newest-first log with two states in one second is told to reverse its ro
 }
 
 test "a lunch in the wrong year is warned of, and still applies as written" with scenarios {
-  with_example(() => {
+  example.install(() => {
     write_hour(
       ["Weld", "Pack"],
       [
@@ -1231,7 +1046,7 @@ test "a lunch in the wrong year is warned of, and still applies as written" with
 
 test "a break that swallows a shift counts, and so does one that ends as a shift starts"
     with scenarios {
-  with_example(() => {
+  example.install(() => {
     write_hour(
       ["Weld", "Pack"],
       [
@@ -1266,7 +1081,7 @@ test "a break that swallows a shift counts, and so does one that ends as a shift
 }
 
 test "breaks are warned of after lost seconds, and ahead of silences and buffers" with scenarios {
-  with_example(() => {
+  example.install(() => {
     write_hour(
       ["Load", "Weld", "Pack"],
       [
@@ -1285,7 +1100,7 @@ test "breaks are warned of after lost seconds, and ahead of silences and buffers
 }
 
 test "each row of the CSV ends with its station's part in the section's verdict" with scenarios {
-  with_example(() => {
+  example.install(() => {
     write_minutes("07:30", [
       "06:00,Weld,working", "06:00,Pack,working", "06:25,Weld,unlogged", "06:25:01,Weld,working",
       "06:33:20,Pack,waiting", "06:50,Weld,waiting", "07:00,Weld,working", "07:00,Pack,working",

@@ -1,0 +1,44 @@
+// Builds what the command should print, or picks out a part of what it did print.
+import server/scenarios { CommandResult }
+
+pub const example_report: Str = embed "../../example/report.txt"
+
+pub fn refusal(exit_code: u8, message: Str) -> CommandResult {
+  CommandResult { exit_code, stderr: "bottleneck: {message}\n" }
+}
+
+pub fn warning_lines(warnings: [Text]) -> Text {
+  warnings.map(warning => "bottleneck: warning: {warning}\n").join("")
+}
+
+// What's printed for one product and one shift, when all four sections read the same.
+pub fn whole_report(advice: Str, warnings: [Text], section: Str) -> CommandResult {
+  titles = [
+    "All products and shifts",
+    "Product Hinge, all shifts",
+    "All products, shift Day",
+    "Product Hinge, shift Day",
+  ]
+  CommandResult {
+    stdout: "Shifting bottleneck report. Times are minutes:seconds.\n{advice}\n"
+      + warnings.map(warning => "Warning: {warning}\n").join("")
+      + titles.map(title => "\n== {title} ==\n{section}\n").join(""),
+    stderr: warning_lines(warnings),
+  }
+}
+
+// Returns the advice, and then the line that names the main bottleneck in each section.
+pub fn verdict_lines(outcome: CommandResult, warnings: [Text] = []) -> List<Text> {
+  expect outcome.exit_code == 0 and outcome.stderr == warning_lines(warnings)
+  lines = outcome.stdout.lines().map(line => "{line}")
+  [lines[1]] + lines.filter(line => line.starts_with("Main bottleneck: "))
+}
+
+pub fn plainly(name: Str, sections: Size = 4) -> List<Text> {
+  ["One more arm should help most at {name}."] + List.filled(sections, "Main bottleneck: {name}.")
+}
+
+pub fn doubtfully(name: Str, sections: Size = 4) -> List<Text> {
+  ["{name} leads, but too much is unlogged to be sure that an arm belongs there."]
+    + List.filled(sections, "Main bottleneck: {name}, though the unlogged time could hide another.")
+}

@@ -7,6 +7,15 @@ pub fn refusal(exit_code: u8, message: Str) -> CommandResult {
   CommandResult { exit_code, stderr: "bottleneck: {message}\n" }
 }
 
+pub fn clash_refusal(line: Int, other_line: Int) -> CommandResult {
+  refusal(
+    1,
+    "states.csv, line {line}: line {other_line} has another state at the same time, and this "
+      + "station's rows are out of order. If the newest come first, reverse the rows, since sorting "
+      + "by time would leave these two backwards",
+  )
+}
+
 pub fn warning_lines(warnings: [Text]) -> Text {
   warnings.map(warning => "bottleneck: warning: {warning}\n").join("")
 }

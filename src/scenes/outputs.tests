@@ -36,6 +36,12 @@ pub fn whole_report(advice: Str, warnings: [Text], section: Str) -> CommandResul
   }
 }
 
+// Returns the timeline without its dates and offsets.
+pub fn short_timeline(outcome: CommandResult) -> Text {
+  expect outcome.exit_code == 0 and outcome.stderr == ""
+  outcome.stdout.replace("2027-01-04 ", "").replace("+01:00", "")
+}
+
 // Returns the advice, and then the line that names the main bottleneck in each section.
 pub fn verdict_lines(outcome: CommandResult, warnings: [Text] = []) -> List<Text> {
   expect outcome.exit_code == 0 and outcome.stderr == warning_lines(warnings)

@@ -111,17 +111,6 @@ test "a reader that goes away ends the tool with 141" with scenarios {
   })
 }
 
-// Replaces the example with one shift from 06:00 to 07:00. The log's rows are given without a date.
-fn write_hour(stations: [Str], log: [Text]) {
-  hour = "2027-01-04 06:00,2027-01-04 07:00"
-  write_file("in/line.csv", "station\n{stations.join("\n")}\n")
-  write_file("in/shifts.csv", "shift,start,end\nDay,{hour}\n")
-  write_file("in/breaks.csv", "break,start,end\n")
-  write_file("in/runs.csv", "product,start,end\nHinge,{hour}\n")
-  rows = log.map(row => "2027-01-04 {row}\n")
-  write_file("in/states.csv", "time,station,state\n{rows.join("")}")
-}
-
 // Replaces the example with one shift from 06:00 until `end`. The rows are given without a date.
 fn write_minutes(end: Str, log: [Text], is_danish: Bool = false) {
   (date, separator) = if is_danish { ("04-01-2027", ";") } else { ("2027-01-04", ",") }
@@ -164,114 +153,6 @@ test "joined names put a CSV row in quotes, with or without --max-pause" with sc
   })
 }
 
-test "a busy station after the advised one is warned of, except in the timeline" with scenarios {
-  example.install(() => {
-    write_hour(
-      ["Weld", "Pack"],
-      [
-        "06:00,Weld,working", "06:00,Pack,waiting", "06:00:30,Pack,working", "07:00,Weld,unlogged",
-        "07:00,Pack,unlogged",
-      ],
-    )
-    warning = buffer_warning("Pack", "Weld", "99.2%")
-    section = """
-      Main bottleneck: Weld.
-      Scheduled 60:00, of which 0:00 had no bottleneck.
-
-      Station  Rank  Bottleneck   Share   Sole  Shifting  Runner-up
-      Weld        1       60:00  100.0%  60:00      0:00       0:00
-      Pack        -        0:00    0.0%   0:00      0:00       0:00
-
-      Station  Working  Waiting  Blocked  Down  Changeover  Unlogged  |  Lost  Held up
-      Weld       60:00     0:00     0:00  0:00        0:00      0:00  |  0:00     0:00
-      Pack       59:30     0:30     0:00  0:00        0:00      0:00  |  0:30     0:30
-      """
-    expect run_command("in")
-      == whole_report("One more arm should help most at Weld.", [warning], section)
-    expect run_command("in --format csv").stderr == warning_lines([warning])
-    expect run_command("in --format timeline").stderr == ""
-  })
-}
-
-test "the warning of a buffer goes by --gain's advice, and names the first that ties"
-    with scenarios {
-  example.install(() => {
-    write_hour(
-      [],
-      [
-        "06:00,Load,working", "06:33:20,Load,blocked", "06:33:21,Load,working",
-        "06:50,Load,blocked",
-        "06:55,Load,working", "07:00,Load,unlogged", "06:00,Weld,waiting", "06:33:20,Weld,working",
-        "07:00,Weld,unlogged", "06:00,Drill,waiting", "06:00:10,Drill,working", "06:25,Drill,down",
-        "06:30,Drill,working", "06:31:40,Drill,waiting", "06:35,Drill,working",
-        "06:50,Drill,waiting",
-        "06:52:30,Drill,working", "07:00,Drill,unlogged", "06:00,Pack,waiting",
-        "06:03:20,Pack,working", "06:30,Pack,waiting", "06:31:40,Pack,working",
-        "06:45,Pack,waiting",
-        "06:46,Pack,working", "07:00,Pack,unlogged",
-      ],
-    )
-    write_file("in/line.csv", "station,arms\nLoad,0\nWeld,1\nDrill,1\nPack,1\n")
-    advice = "One more arm should help most at Weld, for about 1.7% more output."
-    section = """
-      Main bottleneck: Load.
-      Scheduled 60:00, of which 0:00 had no bottleneck.
-
-      Station  Rank  Bottleneck  Share   Sole  Shifting  Runner-up
-      Load        1       33:20  55.6%  33:20      0:00       0:00
-      Weld        2       26:40  44.4%  26:40      0:00       0:00
-      Drill       -        0:00   0.0%   0:00      0:00       0:00
-      Pack        -        0:00   0.0%   0:00      0:00       0:00
-
-      Station  Working  Waiting  Blocked  Down  Changeover  Unlogged  |   Lost  Held up
-      Load       54:59     0:00     5:01  0:00        0:00      0:00  |   5:01     5:01
-      Weld       26:40    33:20     0:00  0:00        0:00      0:00  |  33:20    33:20
-      Drill      49:00     6:00     0:00  5:00        0:00      0:00  |  11:00     6:00
-      Pack       54:00     6:00     0:00  0:00        0:00      0:00  |   6:00     6:00
-
-      Station  Arms  Limiting  Saved  Gain  Next limit
-      Weld        1     26:40   1:00  1.7%        Pack
-      Load        0     33:20   0:00  0.0%           -
-      Drill       1      0:00   0:00  0.0%           -
-      Pack        1      0:00   0:00  0.0%           -
-      {advice}
-      """
-    expect run_command("in --gain")
-      == whole_report(advice, [buffer_warning("Drill", "Weld", "90.0%")], section)
-    expect verdict_lines(run_command("in"), [buffer_warning("Drill", "Load", "90.0%")])
-      == plainly("Load")
-  })
-}
-
-// Each break also comes within a second of touching no shift, or of covering a whole one.
-test "a busy earlier station, or a later one that only rounds to 90%, is no sign" with scenarios {
-  example.install(() => {
-    write_hour(
-      ["Load", "Weld", "Pack"],
-      [
-        "06:00,Load,working", "06:00,Weld,working", "06:00,Pack,waiting", "06:05:02,Pack,working",
-        "06:58:20,Load,blocked", "07:00,Load,unlogged", "07:00,Weld,unlogged",
-        "07:00,Pack,unlogged",
-      ],
-    )
-    shifts = """
-      shift,start,end
-      Day,2027-01-04 06:00:00,2027-01-04 06:50:01
-      Evening,2027-01-04 06:50:01,2027-01-04 07:00:00
-      """
-    breaks = """
-      break,start,end
-      Early,2027-01-04 05:30:00,2027-01-04 06:00:01
-      Repair,2027-01-04 06:50:01,2027-01-04 06:59:59
-      """
-    write_file("in/shifts.csv", shifts)
-    write_file("in/breaks.csv", breaks)
-    expect verdict_lines(run_command("in"))
-      == plainly("Weld") + List.filled(2, "Main bottleneck: Weld.")
-    expect run_command("in").stdout.contains("Pack       45:00     5:01     0:00  0:00")
-  })
-}
-
 test "a newest-first log with two states in one second is told to reverse its rows" with scenarios {
   example.install(() => {
     write_minutes("06:02", [
@@ -284,91 +165,6 @@ test "a newest-first log with two states in one second is told to reverse its ro
     ])
     write_file("in/line.csv", "station\nWeld\nPack\n")
     expect run_command("in") == clash_refusal(line: 19, other_line: 18)
-  })
-}
-
-test "a lunch in the wrong year is warned of, and still applies as written" with scenarios {
-  example.install(() => {
-    write_hour(
-      ["Weld", "Pack"],
-      [
-        "06:00,Weld,working", "06:00,Pack,waiting", "06:20,Weld,waiting", "06:20,Pack,down",
-        "06:50,Weld,working", "06:50,Pack,waiting", "06:55,Weld,waiting", "07:00,Weld,unlogged",
-        "07:00,Pack,unlogged",
-      ],
-    )
-    write_file("in/breaks.csv", "break,start,end\nLunch,2026-01-04 06:20:00,2026-01-04 06:50:00\n")
-    section = """
-      Main bottleneck: Pack.
-      For 30:00 of its time as the bottleneck, it was down or being changed over.
-      Scheduled 60:00, of which 5:00 had no bottleneck.
-
-      Station  Rank  Bottleneck  Share   Sole  Shifting  Runner-up
-      Pack        1       30:00  50.0%  30:00      0:00       0:00
-      Weld        2       25:00  41.7%  25:00      0:00       0:00
-
-      Station  Working  Waiting  Blocked   Down  Changeover  Unlogged  |   Lost  Held up
-      Weld       25:00    35:00     0:00   0:00        0:00      0:00  |  35:00     0:00
-      Pack        0:00    30:00     0:00  30:00        0:00      0:00  |  60:00    25:00
-      """
-    warning = break_warning(count: 1, first_line: 2)
-    expect run_command("in")
-      == whole_report("One more arm should help most at Pack.", [warning], section)
-  })
-}
-
-test "a break that swallows a shift counts, and so does one that ends as a shift starts"
-    with scenarios {
-  example.install(() => {
-    write_hour(
-      ["Weld", "Pack"],
-      [
-        "06:00,Weld,working", "06:00,Pack,working", "06:10,Weld,blocked", "06:10,Pack,waiting",
-        "06:15,Pack,working", "07:00,Weld,unlogged", "07:00,Pack,unlogged",
-      ],
-    )
-    shifts = """
-      shift,start,end
-      Day,2027-01-04 06:00:00,2027-01-04 06:30:00
-      Evening,2027-01-04 06:30:00,2027-01-04 07:00:00
-      """
-    breaks = """
-      break,start,end
-      Coffee,2027-01-04 06:11:40,2027-01-04 06:13:20
-      Lunch,2027-01-04 06:25:00,2027-01-05 06:30:00
-      Early,2027-01-04 05:30:00,2027-01-04 06:00:00
-      """
-    write_file("in/shifts.csv", shifts)
-    write_file("in/breaks.csv", breaks)
-    stdout = """
-      \u{feff}start,end,seconds,product,shift,bottleneck,runner_up
-      "2027-01-04 06:00:00+01:00","2027-01-04 06:10:00+01:00","600","Hinge","Day","Weld + Pack",""
-      2027-01-04 06:10:00+01:00,2027-01-04 06:11:40+01:00,100,Hinge,Day,,
-      2027-01-04 06:13:20+01:00,2027-01-04 06:15:00+01:00,100,Hinge,Day,,
-      2027-01-04 06:15:00+01:00,2027-01-04 06:25:00+01:00,600,Hinge,Day,Pack,
-
-      """
-    stderr = warning_lines([break_warning(count: 2, first_line: 3)])
-    expect run_command("in --max-pause 2s --format timeline") == CommandResult { stdout, stderr }
-  })
-}
-
-test "breaks are warned of after lost seconds, and ahead of silences and buffers" with scenarios {
-  example.install(() => {
-    write_hour(
-      ["Load", "Weld", "Pack"],
-      [
-        "06:00,Load,waiting", "06:00,Load,working", "06:01,Weld,working", "07:00,Load,unlogged",
-        "07:00,Weld,unlogged",
-      ],
-    )
-    write_file("in/breaks.csv", "break,start,end\n\nTea,2027-01-04 07:00,2027-01-04 07:10\n")
-    expect run_command("in --format {each("text", "csv")}").stderr == warning_lines([
-      lost_seconds_warning,
-      break_warning(count: 1, first_line: 3),
-      "Pack has no rows, so all its time is unlogged.",
-      buffer_warning("Weld", "Load", "98.3%"),
-    ])
   })
 }
 

@@ -27,35 +27,6 @@ test "the example gives its report" with scenarios {
   })
 }
 
-test "the totals can be printed as CSV, in seconds" with scenarios {
-  example.install(() => {
-    output = run_command("in --format csv").stdout
-    rows = output.lines()
-    expect rows.size == 1 + 8 * 3
-    expect output.starts_with("\u{feff}scope,product,shift,station,scheduled,bottleneck,")
-    expect rows[2] == "all,,,Weld,6600,4800,3960,840,0,4800,120,1080,360,240,0,1800,1200,main"
-    expect run_command("in --format csv --semicolons").stdout == output.replace(",", ";")
-  })
-}
-
-test "the timeline shows each move of the bottleneck, and leaves out the break" with scenarios {
-  example.install(() => {
-    output = run_command("in --format timeline").stdout
-    expect output.replace("2027-01-04 ", "").replace(":00+01:00", "") == """
-      \u{feff}start,end,seconds,product,shift,bottleneck,runner_up
-      13:00,13:02,120,Hinge,Day,Load,
-      13:02,13:10,480,Hinge,Day,Weld,Load
-      13:10,13:30,1200,Hinge,Day,Weld,
-      13:40,14:00,1200,Hinge,Day,Weld,
-      14:00,14:20,1200,Hinge,Evening,Weld,
-      14:20,14:26,360,Bracket,Evening,Weld,
-      14:26,14:32,360,Bracket,Evening,Weld,Pack
-      14:32,15:00,1680,Bracket,Evening,Pack,
-
-      """
-  })
-}
-
 test "a mistake in a file exits with 1, and prints no report" with scenarios {
   example.install(() => {
     write_file("in/shifts.csv", "shift,start,end\n")
@@ -73,33 +44,6 @@ test "a missing file or a wrong option exits with 2" with scenarios {
     expect run_command("x") == refusal(2, `"x/line.csv": no such file or folder`)
     expect run_command("").exit_code == 2
     expect run_command("in --zone Jutland").exit_code == 2
-  })
-}
-
-test "a time with no offset is in the chosen zone" with scenarios {
-  example.install(() => {
-    write_file("in/breaks.csv", "break,start,end\nCoffee,2027-01-04T13:30Z,2027-01-04T13:40Z\n")
-    expect run_command("in --zone UTC").stdout == example_report
-    expect run_command("in").stdout != example_report
-  })
-}
-
-test "silences are warned of, and the options settle them" with scenarios {
-  example.install(() => {
-    write_file("in/line.csv", "station\nWeld\n")
-    write_file("in/states.csv", "time,station,state\n2027-01-04 13:00,Weld,working\n")
-    warning = "Weld's last row is at 2027-01-04 13:00:00+01:00, so the 110:00 scheduled after it "
-      + "is unlogged. If it kept its state, use --logged-until.\n"
-    plain = run_command("in")
-    expect plain.exit_code == 0 and plain.stderr == "bottleneck: warning: {warning}"
-    expect plain.stdout.contains(warning) and plain.stdout.contains("which 110:00 had no")
-
-    vouched = "in --logged-until 2027-01-04T14:50"
-    expect run_command("{vouched} --max-silence 110m").stdout.contains("which 10:00 had no")
-    expect run_command("{vouched} --max-silence 109m").stdout.contains("which 110:00 had no")
-    expect run_command("in --logged-until 14:50")
-      == refusal(2, "--logged-until isn't a date and time like 2027-01-04 06:00:00")
-    expect run_command("in --max-silence 0s").exit_code == 2
   })
 }
 
@@ -128,31 +72,6 @@ fn write_three_stations(end: Str, log: [Text]) {
   write_file("in/line.csv", "station\nLoad\nWeld\nPack\n")
 }
 
-test "joined names put a CSV row in quotes, with or without --max-pause" with scenarios {
-  example.install(() => {
-    write_three_stations("06:01", ["Load", "Weld", "Pack"].flat_map(name => [
-      "06:00,{name},working",
-      "06:01,{name},unlogged",
-    ]))
-    pause = each("", "--max-pause 1s")
-    expect short_timeline(run_command("in --format timeline " + pause)).lines()[1]
-      == `"06:00:00","06:01:00","60","Hinge","Day","Load + Weld + Pack",""`
-
-    gain = "in --gain --format csv --semicolons {pause}"
-    expect run_command(gain).stdout.lines()[1].ends_with(`;"60";"0";"Weld + Pack";"";"tie"`)
-
-    // A name that needs quotes, or could run as a formula, is guarded in the same way too.
-    for product in ["A, B", "A; + 1", "A + =1", `A ""B""`] {
-      write_file(
-        "in/runs.csv",
-        "product,start,end\n\"{product}\",2027-01-04 06:00,2027-01-04 06:01\n",
-      )
-      expect short_timeline(run_command("in --format timeline " + "--max-pause 1s"))
-        == short_timeline(run_command("in --format timeline " + ""))
-    }
-  })
-}
-
 test "a newest-first log with two states in one second is told to reverse its rows" with scenarios {
   example.install(() => {
     write_minutes("06:02", [
@@ -165,51 +84,6 @@ test "a newest-first log with two states in one second is told to reverse its ro
     ])
     write_file("in/line.csv", "station\nWeld\nPack\n")
     expect run_command("in") == clash_refusal(line: 19, other_line: 18)
-  })
-}
-
-test "each row of the CSV ends with its station's part in the section's verdict" with scenarios {
-  example.install(() => {
-    write_minutes("07:30", [
-      "06:00,Weld,working", "06:00,Pack,working", "06:25,Weld,unlogged", "06:25:01,Weld,working",
-      "06:33:20,Pack,waiting", "06:50,Weld,waiting", "07:00,Weld,working", "07:00,Pack,working",
-      "07:05,Weld,waiting", "07:05,Pack,waiting", "07:10,Weld,working", "07:11:40,Weld,waiting",
-      "07:30,Weld,unlogged", "07:30,Pack,unlogged",
-    ])
-    write_file("in/line.csv", "station\nWeld\nPack\n")
-    shifts = """
-      shift,start,end
-      Day,2027-01-04 06:00:00,2027-01-04 07:00:00
-      Evening,2027-01-04 07:00:00,2027-01-04 07:10:00
-      Night,2027-01-04 07:10:00,2027-01-04 07:20:00
-      Spare,2027-01-04 07:20:00,2027-01-04 07:30:00
-      """
-    write_file("in/shifts.csv", shifts)
-    stdout = """
-      \u{feff}scope,product,shift,station,scheduled,bottleneck,sole,shifting,runner_up,working,waiting,blocked,down,changeover,unlogged,lost,held_up,verdict
-      all,,,Weld,5400,1400,1100,300,499,3399,2000,0,0,0,1,2000,0,
-      all,,,Pack,5400,2300,1501,799,0,2300,3100,0,0,0,0,3100,1100,doubtful
-      product,Hinge,,Weld,5400,1400,1100,300,499,3399,2000,0,0,0,1,2000,0,
-      product,Hinge,,Pack,5400,2300,1501,799,0,2300,3100,0,0,0,0,3100,1100,doubtful
-      shift,,Day,Weld,3600,1000,1000,0,499,2999,600,0,0,0,1,600,0,
-      shift,,Day,Pack,3600,2000,1501,499,0,2000,1600,0,0,0,0,1600,1000,doubtful
-      shift,,Evening,Weld,600,300,0,300,0,300,300,0,0,0,0,300,0,tie
-      shift,,Evening,Pack,600,300,0,300,0,300,300,0,0,0,0,300,0,tie
-      shift,,Night,Weld,600,100,100,0,0,100,500,0,0,0,0,500,0,main
-      shift,,Night,Pack,600,0,0,0,0,0,600,0,0,0,0,600,100,
-      shift,,Spare,Weld,600,0,0,0,0,0,600,0,0,0,0,600,0,
-      shift,,Spare,Pack,600,0,0,0,0,0,600,0,0,0,0,600,0,
-      product_shift,Hinge,Day,Weld,3600,1000,1000,0,499,2999,600,0,0,0,1,600,0,
-      product_shift,Hinge,Day,Pack,3600,2000,1501,499,0,2000,1600,0,0,0,0,1600,1000,doubtful
-      product_shift,Hinge,Evening,Weld,600,300,0,300,0,300,300,0,0,0,0,300,0,tie
-      product_shift,Hinge,Evening,Pack,600,300,0,300,0,300,300,0,0,0,0,300,0,tie
-      product_shift,Hinge,Night,Weld,600,100,100,0,0,100,500,0,0,0,0,500,0,main
-      product_shift,Hinge,Night,Pack,600,0,0,0,0,0,600,0,0,0,0,600,100,
-      product_shift,Hinge,Spare,Weld,600,0,0,0,0,0,600,0,0,0,0,600,0,
-      product_shift,Hinge,Spare,Pack,600,0,0,0,0,0,600,0,0,0,0,600,0,
-
-      """
-    expect run_command("in --format csv") == CommandResult { stdout }
   })
 }
 

@@ -2,6 +2,7 @@
 // for each of the command's rules.
 import server/scenarios { CommandResult, run_command }
 import ../main { with_folder }
+import ../model_input { File }
 
 // The text of each of the five files.
 pub data Files { line: Text, shifts: Text, breaks: Text, runs: Text, states: Text }
@@ -24,6 +25,13 @@ pub fn Files.run(self, options: Str = "") -> CommandResult {
   var outcome = CommandResult {}
   @install(() => { outcome = run_command("in {options}") })
   outcome
+}
+
+// Takes the files that the model's writer made.
+pub fn Files.of(written: [File]) -> Files {
+  [line, shifts, breaks, runs, states] =
+    written.map(file => file.text()) else panic("there are five files")
+  Files { line, shifts, breaks, runs, states }
 }
 
 const line_csv: Str = embed "../../example/line.csv"

@@ -89,3 +89,34 @@ test "joined names put a CSV row in quotes, with or without --max-pause" with sc
       == short_timeline(renamed.run("--format timeline"))
   }
 }
+
+test "a name that could run as a formula gets a ', ahead of it or inside it" with scenarios {
+  morning = Morning {
+    stations: ["Weld", "Pack"],
+    shifts: ["Dag,06:00:00,06:20:00"],
+    runs: ["=Lid,06:00:00,06:12:00", "Plade;-A,06:12:00,06:20:00"],
+    breaks: ["Kaffe,06:08:00,06:10:00"],
+    log: [
+      "06:00:00,Weld,working", "06:00:00,Pack,waiting", "06:11:30,Pack,working",
+      "06:13:00,Weld,blocked", "06:20:00,Weld,unlogged", "06:20:00,Pack,unlogged",
+    ],
+  }
+
+  stdout = """
+    \u{feff}scope,product,shift,station,scheduled,bottleneck,sole,shifting,runner_up,working,waiting,blocked,down,changeover,unlogged,lost,held_up,verdict
+    all,,,Weld,1080,660,570,90,0,660,0,420,0,0,0,420,420,main
+    all,,,Pack,1080,420,420,0,90,510,570,0,0,0,0,570,570,
+    "product","'=Lid","","Weld","600","600","570","30","0","600","0","0","0","0","0","0","0","main"
+    "product","'=Lid","","Pack","600","0","0","0","30","30","570","0","0","0","0","570","570",""
+    "product","Plade;'-A","","Weld","480","60","0","60","0","60","0","420","0","0","0","420","420",""
+    "product","Plade;'-A","","Pack","480","420","420","0","60","480","0","0","0","0","0","0","0","main"
+    shift,,Dag,Weld,1080,660,570,90,0,660,0,420,0,0,0,420,420,main
+    shift,,Dag,Pack,1080,420,420,0,90,510,570,0,0,0,0,570,570,
+    "product_shift","'=Lid","Dag","Weld","600","600","570","30","0","600","0","0","0","0","0","0","0","main"
+    "product_shift","'=Lid","Dag","Pack","600","0","0","0","30","30","570","0","0","0","0","570","570",""
+    "product_shift","Plade;'-A","Dag","Weld","480","60","0","60","0","60","0","420","0","0","0","420","420",""
+    "product_shift","Plade;'-A","Dag","Pack","480","420","420","0","60","480","0","0","0","0","0","0","0","main"
+
+    """
+  expect morning.run("--format csv") == CommandResult { stdout }
+}

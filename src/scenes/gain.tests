@@ -1,7 +1,7 @@
 // --gain estimates what one more arm would add at each station.
 import server/scenarios { CommandResult }
 import ./inputs { Files, Morning, example }
-import ./outputs { example_report, refusal, whole_report }
+import ./outputs { example_report, refusal, report_of, whole_report }
 
 const fault_at_load = Morning {
   stations: ["Load", "Weld", "Pack"],
@@ -114,30 +114,19 @@ test "--gain adds up the products' savings, and names the next limit of each" wi
     Pack        1      0:00   0:00   0.0%           -
     One more arm should help most at Weld, for about 25.0% more output.
     """
-  stdout = """
-    Shifting bottleneck report. Times are minutes:seconds.
-    One more arm should help most at Weld, for about 21.2% more output.
-
-    == All products and shifts ==
-    {both}
-
-    == Product Hinge, all shifts ==
-    {hinge}
-
-    == Product Bracket, all shifts ==
-    {bracket}
-
-    == All products, shift Day ==
-    {both}
-
-    == Product Hinge, shift Day ==
-    {hinge}
-
-    == Product Bracket, shift Day ==
-    {bracket}
-
-    """
-  expect morning.run("--gain") == CommandResult { stdout }
+  advice = "One more arm should help most at Weld, for about 21.2% more output."
+  expect morning.run("--gain") == report_of(
+    advice,
+    [],
+    [
+      ("All products and shifts", both),
+      ("Product Hinge, all shifts", hinge),
+      ("Product Bracket, all shifts", bracket),
+      ("All products, shift Day", both),
+      ("Product Hinge, shift Day", hinge),
+      ("Product Bracket, shift Day", bracket),
+    ],
+  )
 }
 
 test "--gain may doubt its leader, even where the main bottleneck is plain" with scenarios {

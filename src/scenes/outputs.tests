@@ -20,20 +20,24 @@ pub fn warning_lines(warnings: [Text]) -> Text {
   warnings.map(warning => "bottleneck: warning: {warning}\n").join("")
 }
 
-// What's printed for one product and one shift, when all four sections read the same.
-pub fn whole_report(advice: Str, warnings: [Text], section: Str) -> CommandResult {
-  titles = [
-    "All products and shifts",
-    "Product Hinge, all shifts",
-    "All products, shift Day",
-    "Product Hinge, shift Day",
-  ]
+// Each section is given as its title and its text.
+pub fn report_of(advice: Str, warnings: [Text], sections: [(Str, Str)]) -> CommandResult {
   CommandResult {
     stdout: "Shifting bottleneck report. Times are minutes:seconds.\n{advice}\n"
       + warnings.map(warning => "Warning: {warning}\n").join("")
-      + titles.map(title => "\n== {title} ==\n{section}\n").join(""),
+      + sections.map(((title, text)) => "\n== {title} ==\n{text}\n").join(""),
     stderr: warning_lines(warnings),
   }
+}
+
+// What's printed for one product and one shift, when all four sections read the same.
+pub fn whole_report(advice: Str, warnings: [Text], section: Str) -> CommandResult {
+  report_of(advice, warnings, [
+    ("All products and shifts", section),
+    ("Product Hinge, all shifts", section),
+    ("All products, shift Day", section),
+    ("Product Hinge, shift Day", section),
+  ])
 }
 
 // Returns the timeline without its dates and offsets.

@@ -5,7 +5,28 @@ import ../factories { Factory, ticks_of }
 import ../model { Case }
 import ../model_input { Order, Style, files_of }
 import ./inputs { Files, Morning }
-import ./outputs { clash_refusal }
+import ./outputs { clash_refusal, refusal }
+
+const sound_input = Morning {
+  stations: ["Weld", "Pack"],
+  shifts: ["Dag,06:00:00,06:20:00"],
+  runs: ["P1,06:00:00,06:12:00", "P2,06:12:00,06:20:00"],
+  breaks: ["Kaffe,06:08:00,06:10:00"],
+  log: [
+    "06:00:00,Weld,working", "06:00:00,Pack,waiting", "06:11:30,Pack,working",
+    "06:13:00,Weld,blocked", "06:20:00,Weld,unlogged", "06:20:00,Pack,unlogged",
+  ],
+}
+
+test "runs that overlap by a second are refused, at the one that starts later" with scenarios {
+  morning = Morning { ..sound_input, runs: ["Lid,06:11:59,06:20:00", "Hinge,06:00:00,06:12:00"] }
+  expect morning.run() == refusal(1, "runs.csv, line 2: this overlaps line 3")
+}
+
+test "breaks that cover every shift are refused, with no warning of them" with scenarios {
+  morning = Morning { ..sound_input, breaks: ["Holiday,00:00:00,2027-01-05 00:00:00"] }
+  expect morning.run() == refusal(1, "shifts.csv, line 1: no time is scheduled")
+}
 
 test "a newest-first log with two states in one second is told to reverse its rows" with scenarios {
   morning = Morning {

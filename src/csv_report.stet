@@ -2,9 +2,10 @@
 import csv
 import zone { Zone }
 import ./analysis { Analysis }
+import ./findings { Finding, overall }
 import ./gain { Estimate }
 import ./local_time
-import ./sections { Scope, Section }
+import ./sections { Scope }
 import ./verdict { Verdict }
 
 const header: List<Text> = [
@@ -62,20 +63,13 @@ fn row_text(cells: [Text], separator: csv.Separator) -> Text {
   writer.take_text()
 }
 
-// Each section has a verdict, and with --gain, an estimate.
-pub fn totals(
-  sections: [Section],
-  verdicts: [Verdict],
-  estimates: List<Estimate>?,
-  stations: [Text],
-  separator: csv.Separator,
-) -> Text {
-  headings = if estimates is none { header } else { header + gain_header }
+pub fn totals(findings: [Finding], stations: [Text], separator: csv.Separator) -> Text {
+  headings = if overall(findings).estimate is none { header } else { header + gain_header }
   var text = byte_order_mark + row_text(headings + ["verdict"], separator)
-  for index, section in sections {
-    for station, tally in section.summary.tallies {
+  for finding in findings {
+    for station, tally in finding.summary.tallies {
       numbers = [
-        section.summary.scheduled,
+        finding.summary.scheduled,
         tally.bottleneck(),
         tally.sole,
         tally.shifting,
@@ -90,9 +84,12 @@ pub fn totals(
         tally.held_up,
       ]
       var cells =
-        scope_cells(section.scope) + [stations[station]] + numbers.map(number => "{number}")
-      if estimates is some(found) { cells.append(gain_cells(found[index], station, stations)) }
-      cells.push(verdict_cell(verdicts[index], station))
+        scope_cells(finding.scope) + [stations[station]] + numbers.map(number => "{number}")
+      if finding.estimate is some(estimate) {
+        cells.append(gain_cells(estimate, station, stations))
+      }
+
+      cells.push(verdict_cell(finding.verdict, station))
       text.add(row_text(cells, separator))
     }
   }

@@ -4,18 +4,16 @@ import zone { Zone }
 import ./analysis { Analysis, analyze }
 import ./buffers
 import ./csv_report
-import ./gain { estimates_of }
+import ./findings { findings_of, overall }
 import ./lost_seconds
 import ./misplaced_breaks
 import ./plan_files
 import ./schedule { Schedule }
-import ./sections { sections_of }
 import ./sheet { Sheet }
 import ./silences { Trust }
 import ./state_log
 import ./states { Change, History, is_in_order, state_at }
 import ./text_report
-import ./verdict { verdicts_of }
 
 pub data Sheets { line: Sheet, shifts: Sheet, breaks: Sheet, runs: Sheet, states: Sheet }
 
@@ -111,18 +109,16 @@ pub fn make(sheets: Sheets, settings: Settings) -> Report {
 
   text = match settings.format {
     :text | :csv => {
-      sections = sections_of(analysis)
-      verdicts = verdicts_of(analysis.grid, sections)
-      estimates = arms.map(counts => estimates_of(analysis.grid, sections, counts))
-      advice = if estimates is some(found) { found[0].advice } else { verdicts[0] }
-      if buffers.warning(advice, sections[0].summary, stations) is some(warning) {
+      findings = findings_of(analysis, arms)
+      first = overall(findings)
+      if buffers.warning(first.advice(), first.summary, stations) is some(warning) {
         warnings.push(warning)
       }
 
       if settings.format is :text {
-        text_report.render(sections, verdicts, estimates, stations, warnings)
+        text_report.render(findings, stations, warnings)
       } else {
-        csv_report.totals(sections, verdicts, estimates, stations, settings.separator)
+        csv_report.totals(findings, stations, settings.separator)
       }
     }
     :timeline => csv_report.timeline(analysis, stations, settings.local, settings.separator)

@@ -2,10 +2,10 @@
 import printf
 import unicode
 import ./gain { Estimate, Saving }
+import ./findings { Finding, overall }
 import ./local_time { minutes }
-import ./sections { Scope, Section }
+import ./sections { Scope }
 import ./summary { Summary }
-import ./verdict { Verdict }
 
 pub fn percent(seconds: Int, whole: Int) -> Text {
   tenths = seconds.mul_div(1000, whole, :half_up) else panic("a section has scheduled time")
@@ -81,19 +81,6 @@ fn names_of(chosen: [Int], stations: [Text]) -> Text {
   chosen.map(station => stations[station]).join(" and ")
 }
 
-const no_advice: Str = "The log doesn't show where one more arm would help."
-
-fn advice(found: Verdict, stations: [Text]) -> Text {
-  match found {
-    :nobody => no_advice
-    :tie(tied) =>
-      "{names_of(tied, stations)} tie, so one more arm at just one of them may help little."
-    :clear(station) => "One more arm should help most at {stations[station]}."
-    :doubtful(station) =>
-      "{stations[station]} leads, but too much is unlogged to be sure that an arm belongs there."
-  }
-}
-
 // The same output would have taken the scheduled time less what's saved.
 fn gain_percent(saving: Saving, scheduled: Int) -> Text {
   percent(saving.saved, scheduled - saving.saved)
@@ -116,19 +103,30 @@ fn gain_table(estimate: Estimate, scheduled: Int, stations: [Text]) -> Text {
   station_table(rows)
 }
 
-fn gain_advice(estimate: Estimate, scheduled: Int, stations: [Text]) -> Text {
-  gains = estimate.savings.map(saving => "about {gain_percent(saving, scheduled)} more output")
-  match estimate.advice {
-    :nobody => no_advice
-    :tie(tied) => "{names_of(tied, stations)} tie, each with {gains[tied[0]]}."
-    :clear(station) => "One more arm should help most at {stations[station]}, for {gains[station]}."
-    :doubtful(station) =>
-      "{stations[station]} leads with {gains[station]}, but too much is unlogged to be sure."
+// With --gain, this also says how much the arm would add.
+fn advice_line(finding: Finding, stations: [Text]) -> Text {
+  gains = finding.estimate.map(estimate => estimate.savings.map(saving => {
+    "about {gain_percent(saving, finding.summary.scheduled)} more output"
+  }))
+
+  match (finding.advice(), gains) {
+    (:nobody, _) => "The log doesn't show where one more arm would help."
+    (:tie(tied), none) =>
+      "{names_of(tied, stations)} tie, so one more arm at just one of them may help little."
+    (:tie(tied), some(gain)) => "{names_of(tied, stations)} tie, each with {gain[tied[0]]}."
+    (:clear(station), none) => "One more arm should help most at {stations[station]}."
+    (:clear(station), some(gain)) =>
+      "One more arm should help most at {stations[station]}, for {gain[station]}."
+    (:doubtful(station), none) =>
+      "{stations[station]} leads, but too much is unlogged to be sure that an arm belongs there."
+    (:doubtful(station), some(gain)) =>
+      "{stations[station]} leads with {gain[station]}, but too much is unlogged to be sure."
   }
 }
 
-fn findings(summary: Summary, found: Verdict, stations: [Text]) -> List<Text> {
-  limit = match found {
+fn opening_lines(finding: Finding, stations: [Text]) -> List<Text> {
+  summary = finding.summary
+  limit = match finding.verdict {
     :nobody => "none, as no station was logged as active"
     :tie(tied) => "{names_of(tied, stations)}, in a tie"
     :clear(station) => "{stations[station]}"
@@ -136,7 +134,8 @@ fn findings(summary: Summary, found: Verdict, stations: [Text]) -> List<Text> {
   }
 
   var lines: List<Text> = ["Main bottleneck: {limit}."]
-  if found is :clear(station) | :doubtful(station) and summary.tallies[station].stopped > 0 {
+  if finding.verdict is :clear(station) | :doubtful(station)
+      and summary.tallies[station].stopped > 0 {
     stopped = minutes(summary.tallies[station].stopped)
     lines.push("For {stopped} of its time as the bottleneck, it was down or being changed over.")
   }
@@ -156,39 +155,22 @@ fn printable(lines: [Text]) -> Text {
   lines.map(line => "{printf.replace_control_chars(line)}\n").join("")
 }
 
-fn section_text(section: Section, found: Verdict, stations: [Text]) -> Text {
-  summary = section.summary
-  heading = printable(["== {title(section.scope)} =="] + findings(summary, found, stations))
-  "{heading}\n{ranking_table(summary, stations)}\n{states_table(summary, stations)}"
-}
-
-fn gain_text(estimate: Estimate, scheduled: Int, stations: [Text]) -> Text {
-  gain_table(estimate, scheduled, stations)
-    + printable([gain_advice(estimate, scheduled, stations)])
-}
-
-// The first section has to be the one that covers everything. Each has a verdict, and with --gain,
-// an estimate.
-pub fn render(
-  sections: [Section],
-  verdicts: [Verdict],
-  estimates: List<Estimate>?,
-  stations: [Text],
-  warnings: [Text],
-) -> Text {
-  main_advice = match estimates {
-    some(found) => gain_advice(found[0], sections[0].summary.scheduled, stations)
-    none => advice(verdicts[0], stations)
+fn section_text(finding: Finding, stations: [Text]) -> Text {
+  summary = finding.summary
+  heading = printable(["== {title(finding.scope)} =="] + opening_lines(finding, stations))
+  var text = "{heading}\n{ranking_table(summary, stations)}\n{states_table(summary, stations)}"
+  if finding.estimate is some(estimate) {
+    text.add("\n{gain_table(estimate, summary.scheduled, stations)}")
+    text.add(printable([advice_line(finding, stations)]))
   }
 
-  var text = printable(["Shifting bottleneck report. Times are minutes:seconds.", main_advice])
+  text
+}
+
+pub fn render(findings: [Finding], stations: [Text], warnings: [Text]) -> Text {
+  headline = advice_line(overall(findings), stations)
+  var text = printable(["Shifting bottleneck report. Times are minutes:seconds.", headline])
   text.add(printable(warnings.map(warning => "Warning: {warning}")))
-  for index, section in sections {
-    text.add("\n{section_text(section, verdicts[index], stations)}")
-    if estimates is some(found) {
-      text.add("\n{gain_text(found[index], section.summary.scheduled, stations)}")
-    }
-  }
-
+  for finding in findings { text.add("\n{section_text(finding, stations)}") }
   text
 }

@@ -1,12 +1,8 @@
+import ./findings { findings_of }
 import ./fixtures { analysis_of }
-import ./gain { estimates_of }
-import ./sections { sections_of }
-import ./verdict { verdicts_of }
 
 fn report_on(stations: [Str], names: [Text]) -> Text {
-  analysis = analysis_of("dddd", "", "", stations)
-  sections = sections_of(analysis)
-  render(sections, verdicts_of(analysis.grid, sections), none, names, [])
+  render(findings_of(analysis_of("dddd", "", "", stations), none), names, [])
 }
 
 fn advice_on(stations: [Str]) -> Text { report_on(stations, ["Load", "Weld"]).lines()[1] }
@@ -26,10 +22,7 @@ test "a name can't send control characters to the terminal" {
 
 test "nor can a name in the advice on gain, or as a next limit" {
   analysis = analysis_of("dddd", "", "", ["####", ".###"])
-  sections = sections_of(analysis)
-  estimates = estimates_of(analysis.grid, sections, [1, 1])
-  verdicts = verdicts_of(analysis.grid, sections)
-  text = render(sections, verdicts, estimates, ["a\u{1b}", "b\u{1b}"], [])
+  text = render(findings_of(analysis, [1, 1]), ["a\u{1b}", "b\u{1b}"], [])
   expect not text.contains("\u{1b}")
   expect text.replace("\u{fffd}", "?").lines().last_items(3) == [
     "a?          1      0:04   0:01  33.3%          b?",

@@ -4,16 +4,18 @@ import zone { Zone }
 import ./analysis { Analysis, analyze }
 import ./buffers
 import ./csv_report
-import ./findings { findings_of, overall }
+import ./findings { Finding, findings_of, overall }
+import ./gain { Arms }
 import ./lost_seconds
 import ./misplaced_breaks
 import ./plan_files
-import ./schedule { Schedule }
+import ./schedule { Schedule, Slot }
 import ./sheet { Sheet }
 import ./silences { Trust }
 import ./state_log
 import ./states { Change, History, is_in_order, state_at }
 import ./text_report
+import ./timeline { Timeline }
 
 pub data Sheets { line: Sheet, shifts: Sheet, breaks: Sheet, runs: Sheet, states: Sheet }
 
@@ -41,10 +43,9 @@ spec fn is_vouched_for(rows: [Change], second: Int, trust: Trust) -> Bool {
       or (trust.logged_until is some(end) and second < end))
 }
 
-// This leaves the logs with the options applied, as the warnings need them.
 fn analyze_logs(
   schedule: Schedule,
-  edit logs: List<List<Change>>,
+  take logs: List<List<Change>>,
   trust: Trust,
   max_pause: Size,
 ) -> Analysis {
@@ -82,47 +83,81 @@ fn analyze_logs(
   }
 
   var histories = List<History>()
-  for edit changes in logs { histories.push(trust.history(edit changes)) }
+  for changes in take logs { histories.push(trust.history(changes)) }
   analyze(schedule, histories, max_pause)
 }
 
-pub fn make(sheets: Sheets, settings: Settings) -> Report {
+// The five files, as they were read. The logs are in the line's order.
+data Input {
+  stations: List<Text>,
+  arms: List<Arms>?,  // These are only read for --gain.
+  plan: plan_files.Plan,
+  periods: Timeline<Slot>,
+  logs: List<List<Change>>,
+}
+
+fn read_input(sheets: Sheets, settings: Settings) -> Input {
+  claim if succeeds {
+    every rows in result.logs { is_in_order(rows) }
+  }
+
   stations = plan_files.read_line(sheets.line)
   arms = if settings.shows_gain { some(plan_files.read_arms(sheets.line, stations)) } else { none }
   plan = plan_files.read_plan(sheets.shifts, sheets.breaks, sheets.runs, settings.local)
-  var logs = state_log.read_changes(sheets.states, stations, settings.local)
+  logs = state_log.read_changes(sheets.states, stations, settings.local)
+  periods = plan.schedule.periods()
+  if periods.spans.is_empty() { fail sheets.shifts.error(1, "no time is scheduled") }
+  Input { stations, arms, plan, periods, logs }
+}
+
+// Returns the warnings that every format gets, in the order that they're given.
+fn Input.warnings(self, trust: Trust, local: Zone) -> List<Text> {
+  proved require every rows in @logs { is_in_order(rows) }
+
   var warnings = List<Text>()
-
-  // This has to come before the analysis, which applies the options to the logs.
-  if lost_seconds.is_suspected(logs, settings.local) { warnings.push(lost_seconds.warning) }
-
-  if misplaced_breaks.warning(plan.schedule, plan.break_lines) is some(warning) {
+  if lost_seconds.is_suspected(@logs, local) { warnings.push(lost_seconds.warning) }
+  if misplaced_breaks.warning(@plan.schedule, @plan.break_lines) is some(warning) {
     warnings.push(warning)
   }
 
-  analysis = analyze_logs(plan.schedule, edit logs, settings.trust, settings.max_pause)
-  if analysis.periods.spans.is_empty() { fail sheets.shifts.error(1, "no time is scheduled") }
-
-  for station, name in stations {
-    warnings.append(settings.trust.warnings(name, logs[station], analysis.periods, settings.local))
+  for station, name in @stations {
+    warnings.append(trust.warnings(name, @logs[station], @periods, local))
   }
 
-  text = match settings.format {
-    :text | :csv => {
-      findings = findings_of(analysis, arms)
-      first = overall(findings)
-      if buffers.warning(first.advice(), first.summary, stations) is some(warning) {
-        warnings.push(warning)
-      }
+  warnings
+}
 
-      if settings.format is :text {
-        text_report.render(findings, stations, warnings)
-      } else {
-        csv_report.totals(findings, stations, settings.separator)
-      }
-    }
-    :timeline => csv_report.timeline(analysis, stations, settings.local, settings.separator)
+// The text and the CSV have sections, and so advice, which can bring one more warning.
+fn report_by_section(
+  findings: [Finding],
+  stations: [Text],
+  take warnings: List<Text>,
+  settings: Settings,
+) -> Report {
+  first = overall(findings)
+  if buffers.warning(first.advice(), first.summary, stations) is some(warning) {
+    warnings.push(warning)
+  }
+
+  text = if settings.format is :text {
+    text_report.render(findings, stations, warnings)
+  } else {
+    csv_report.totals(findings, stations, settings.separator)
   }
 
   Report { text, warnings }
+}
+
+pub fn make(sheets: Sheets, settings: Settings) -> Report {
+  input = read_input(sheets, settings)
+  warnings = input.warnings(settings.trust, settings.local)
+  analysis = analyze_logs(input.plan.schedule, take input.logs, settings.trust, settings.max_pause)
+  match settings.format {
+    :text | :csv =>
+      report_by_section(findings_of(analysis, input.arms), input.stations, warnings, settings)
+    :timeline => Report {
+      text: csv_report.timeline(analysis, input.stations, settings.local, settings.separator),
+      warnings,
+    }
+  }
 }

@@ -21,8 +21,8 @@ pub spec fn Trust.state_in(self, rows: [Change], second: Int) -> State {
   rows[latest].state
 }
 
-// Applies the options to a station's changes, and returns the history that they then give.
-pub fn Trust.history(self, edit changes: List<Change>) -> History {
+// Returns the history that a station's changes give, once the options are applied.
+pub fn Trust.history(self, take changes: List<Change>) -> History {
   proved require is_in_order(changes)
   claim every second: Int { state_at(result, second) == @state_in(old changes, second) }
 
@@ -72,6 +72,7 @@ fn is_suspect(change: Change, end: Second, periods: Timeline<Slot>) -> Bool {
     > if change.state.is_active { 0 } else { long_silence }
 }
 
+// The changes are the station's rows, as they were read.
 pub fn Trust.warnings(
   self,
   station: Str,
@@ -80,10 +81,13 @@ pub fn Trust.warnings(
   local: Zone,
 ) -> List<Text> {
   last = changes.last() else return ["{station} has no rows, so all its time is unlogged."]
+  log_end = max(last.second, @logged_until else last.second)
   var warnings = List<Text>()
   suspects = List
-    .filled_by(changes.size - 1, index => index)
-    .filter(index => is_suspect(changes[index], changes[index + 1].second, periods))
+    .filled_by(changes.size, index => index)
+    .filter(
+      index => is_suspect(changes[index], changes.get(index + 1)?.second else log_end, periods)
+    )
   if @max_silence is none and suspects.first() is some(index) {
     warnings.push(
       "{station} was silent for over an hour {suspects.size.with_noun("time", "times")}, first from "
@@ -93,7 +97,7 @@ pub fn Trust.warnings(
   }
 
   unclosed = periods.seconds_between(last.second, Int.max_value())
-  if last.state is not :unlogged and unclosed > 0 {
+  if log_end == last.second and last.state is not :unlogged and unclosed > 0 {
     warnings.push(
       "{station}'s last row is at {local_time.format(last.second, local)}, so the "
         + "{minutes(unclosed)} scheduled after it is unlogged. "

@@ -1,8 +1,12 @@
 import ./states { State }
 import ./timeline { Span }
 
+fn changes_of(rows: [(Int, State)]) -> List<Change> {
+  rows.map(((second, state)) => Change { second, state })
+}
+
 fn trusted(trust: Trust, rows: [(Int, State)]) -> List<Change> {
-  var changes = rows.map(((second, state)) => Change { second, state })
+  var changes = changes_of(rows)
   trust.apply(edit changes)
   changes
 }
@@ -11,7 +15,7 @@ fn trusted(trust: Trust, rows: [(Int, State)]) -> List<Change> {
 fn warnings_on(rows: [(Int, State)], trust: Trust = Trust {}) -> List<Text> {
   var periods = Timeline<Slot>()
   periods.push(Span { start: 0, end: 7200, value: Slot { shift: "Day", product: none } })
-  trust.warnings("Weld", trusted(trust, rows), periods, Zone.new_utc())
+  trust.warnings("Weld", changes_of(rows), periods, Zone.new_utc())
 }
 
 test "the last state lasts until the time that the user vouches for" {
@@ -32,6 +36,12 @@ test "a log that stops early gets a warning, unless it says that it stopped" {
   expect warnings_on([(7140, :working)])[0].contains("01:59:00+00:00, so the 1:00 scheduled after")
   expect warnings_on([(7140, :unlogged)]).is_empty()
   expect warnings_on([(7200, :working)]).is_empty()
+}
+
+test "the time that the user vouches for closes a log, and may be a silence" {
+  expect warnings_on([(3600, :working)], Trust { logged_until: 3601 }).is_empty()
+  expect warnings_on([(3600, :working)], Trust { logged_until: 3600 })[0].contains("last row")
+  expect warnings_on([(3600, :working)], Trust { logged_until: 7201 })[0].contains("was silent")
 }
 
 test "a silence of over an hour gets a warning, unless the user has set a limit" {

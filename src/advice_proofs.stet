@@ -1,11 +1,12 @@
 // Proves that the rule for doubting the advice of --gain does its job. Nothing here is built into
 // the program.
 import ./doubt_proofs { could_be, is_fully_logged, role_is_bounded, start_of }
-import ./gain { Arms, Guess, as_logged, at_best, at_worst, estimates_of }
+import ./gain { Arms, estimates_of }
 import ./gain_rule {
   cut_of, has_sections, has_slack_if, has_slices, is_limiting_if, limiting_if, saved_from, saved_if,
   saved_in_part_if, slack_if, slacks_if,
 }
+import ./guesses { Guess, as_logged, at_best, at_worst }
 import ./roles { Grid }
 import ./sections { Scope, Section, parts_in }
 

@@ -1,46 +1,42 @@
 // Finds the least and the most bottleneck time that each station could have had, given what went
 // unlogged. An unlogged second may be all that parts two stretches, so they're measured again.
+import ./guesses { Guess, at_best, at_worst, filled_in }
 import ./roles { Grid }
 import ./sections { Section }
 import ./states { State }
 
 pub data Bounds { least: Int, most: Int }
 
-pub fn filled(state: State, guess: State) -> State {
-  if state is :unlogged { guess } else { state }
+pub spec fn stretch_if(grid: Grid, station: Int, slice: Int, filling: State) -> Int {
+  grid.stretch_in(filled_in(grid.states[station], filling), slice)
 }
 
-pub fn filled_in(row: [State], guess: State) -> List<State> {
-  row.map(state => filled(state, guess))
+// The station would be the bottleneck, if the unlogged time had been as guessed.
+pub spec fn is_longest_if(grid: Grid, station: Int, slice: Int, guess: Guess) -> Bool {
+  filled_in(grid.states[station], guess.own)[slice].is_active
+    and every other in 0..grid.states.size {
+      other == station
+        or stretch_if(grid, other, slice, guess.others)
+          <= stretch_if(grid, station, slice, guess.own)
+    }
 }
 
-pub spec fn stretch_if(grid: Grid, station: Int, slice: Int, guess: State) -> Int {
-  grid.stretch_in(filled_in(grid.states[station], guess), slice)
-}
-
-// The station would be the bottleneck, if its unlogged time had been in the state `own` and every
-// other station's in `others`.
-pub spec fn is_longest_if(grid: Grid, station: Int, slice: Int, own: State, others: State) -> Bool {
-  filled_in(grid.states[station], own)[slice].is_active and every other in 0..grid.states.size {
-    other == station
-      or stretch_if(grid, other, slice, others) <= stretch_if(grid, station, slice, own)
-  }
-}
-
-pub spec fn time_if(grid: Grid, chosen: [Size], station: Int, own: State, others: State) -> Int {
-  chosen.sum(slice => if is_longest_if(grid, station, slice, own, others) {
+pub spec fn time_if(grid: Grid, chosen: [Size], station: Int, guess: Guess) -> Int {
+  chosen.sum(slice => if is_longest_if(grid, station, slice, guess) {
     grid.seconds[slice]
   } else {
     0
   })
 }
 
+// This and `most` spell out their guesses, so that a slip in `at_worst` or `at_best` can't change
+// the rule along with the code.
 pub spec fn least(grid: Grid, chosen: [Size], station: Int) -> Int {
-  time_if(grid, chosen, station, own: :waiting, others: :working)
+  time_if(grid, chosen, station, Guess { own: :waiting, others: :working })
 }
 
 pub spec fn most(grid: Grid, chosen: [Size], station: Int) -> Int {
-  time_if(grid, chosen, station, own: :working, others: :waiting)
+  time_if(grid, chosen, station, Guess { own: :working, others: :waiting })
 }
 
 // The lengths of the two longest stretches in a slice, and the station that has the first.
@@ -59,29 +55,29 @@ fn TopTwo.longest_except(self, station: Int) -> Int {
 }
 
 // These are the top two among the first `count` stations.
-spec fn TopTwo.is_top_of(self, grid: Grid, count: Int, slice: Int, guess: State) -> Bool {
+spec fn TopTwo.is_top_of(self, grid: Grid, count: Int, slice: Int, filling: State) -> Bool {
   0 <= @second <= @first
     and (@first == 0
-      or (0 <= @holder < count and stretch_if(grid, @holder, slice, guess) == @first))
+      or (0 <= @holder < count and stretch_if(grid, @holder, slice, filling) == @first))
     and (@second == 0 or any other in 0..count {
-      other != @holder and stretch_if(grid, other, slice, guess) == @second
+      other != @holder and stretch_if(grid, other, slice, filling) == @second
     })
     and every station in 0..count {
-      stretch_if(grid, station, slice, guess) <= if station == @holder { @first } else { @second }
+      stretch_if(grid, station, slice, filling) <= if station == @holder { @first } else { @second }
     }
 }
 
-fn top_stretches(grid: Grid, guess: State) -> List<TopTwo> {
+fn top_stretches(grid: Grid, filling: State) -> List<TopTwo> {
   claim result.size == grid.seconds.size
-  claim every slice, top in result { top.is_top_of(grid, grid.states.size, slice, guess) }
+  claim every slice, top in result { top.is_top_of(grid, grid.states.size, slice, filling) }
 
   var tops = List.filled(grid.seconds.size, TopTwo {})
   for station, row in grid.states {
-    invariant every slice, top in tops { top.is_top_of(grid, station, slice, guess) }
+    invariant every slice, top in tops { top.is_top_of(grid, station, slice, filling) }
 
-    lengths = grid.stretches_in(filled_in(row, guess))
+    lengths = grid.stretches_in(filled_in(row, filling))
     for slice, length in lengths {
-      invariant every done in 0..slice { tops[done].is_top_of(grid, station + 1, done, guess) }
+      invariant every done in 0..slice { tops[done].is_top_of(grid, station + 1, done, filling) }
 
       tops[slice].add(station, length)
     }
@@ -90,18 +86,18 @@ fn top_stretches(grid: Grid, guess: State) -> List<TopTwo> {
   tops
 }
 
-pub fn bottlenecks_if(grid: Grid, own: State, others: State) -> List<List<Bool>> {
+pub fn bottlenecks_if(grid: Grid, guess: Guess) -> List<List<Bool>> {
   claim result.size == grid.states.size
   claim every row in result { row.size == grid.seconds.size }
   claim every station, row in result {
     every slice, is_bottleneck in row {
-      is_bottleneck == is_longest_if(grid, station, slice, own, others)
+      is_bottleneck == is_longest_if(grid, station, slice, guess)
     }
   }
 
-  tops = top_stretches(grid, others)
+  tops = top_stretches(grid, guess.others)
   List.filled_by(grid.states.size, station => {
-    row = filled_in(grid.states[station], own)
+    row = filled_in(grid.states[station], guess.own)
     lengths = grid.stretches_in(row)
     List.filled_by(row.size, slice => {
       row[slice].is_active and lengths[slice] >= tops[slice].longest_except(station)
@@ -128,8 +124,8 @@ pub fn bounds_in(grid: Grid, sections: [Section]) -> List<List<Bounds>> {
     }
   }
 
-  worst = bottlenecks_if(grid, own: :waiting, others: :working)
-  best = bottlenecks_if(grid, own: :working, others: :waiting)
+  worst = bottlenecks_if(grid, at_worst)
+  best = bottlenecks_if(grid, at_best)
   sections.map(section => {
     List.filled_by(grid.states.size, station => Bounds {
       least: seconds_where(grid, section.slices, worst[station]),

@@ -1,7 +1,8 @@
 // Proves that the rule for doubting a leader does its job. Nothing here is built into the program.
 import ./analysis { Analysis }
-import ./bounds { filled_in, is_longest_if, least, most, stretch_if, time_if }
+import ./bounds { is_longest_if, least, most, stretch_if, time_if }
 import ./csv_report { verdict_cell }
+import ./guesses { Guess, at_best, at_worst, filled_in }
 import ./roles { Grid }
 import ./sections { Section, sections_of }
 import ./states { State }
@@ -112,19 +113,19 @@ proof fn time_is_bounded(truth: Grid, log: Grid, chosen: [Size], station: Int) {
 proof fn slice_is_bounded(truth: Grid, log: Grid, station: Int, slice: Int) {
   require could_be(truth, log), 0 <= station < log.states.size, 0 <= slice < log.seconds.size
   claim 0 <= true_time_in(truth, log, slice, station) <= log.seconds[slice]
-  claim if is_longest_if(log, station, slice, :waiting, :working) {
+  claim if is_longest_if(log, station, slice, at_worst) {
     true_time_in(truth, log, slice, station) == log.seconds[slice]
   }
 
-  claim if not is_longest_if(log, station, slice, :working, :waiting) {
+  claim if not is_longest_if(log, station, slice, at_best) {
     true_time_in(truth, log, slice, station) == 0
   }
 
   prove every now in start_of(log, slice)..start_of(log, slice + 1) {
     if truth.is_longest(station, now) {
-      is_longest_if(log, station, slice, :working, :waiting)
+      is_longest_if(log, station, slice, at_best)
     } else {
-      not is_longest_if(log, station, slice, :waiting, :working)
+      not is_longest_if(log, station, slice, at_worst)
     }
   } by {
     role_is_bounded(truth, log, station, slice, now)
@@ -139,8 +140,8 @@ pub spec fn is_in_slice(log: Grid, slice: Int, now: Int) -> Bool {
 // no longer than if every dropout had been working.
 pub proof fn role_is_bounded(truth: Grid, log: Grid, station: Int, slice: Int, now: Int) {
   require could_be(truth, log), 0 <= station < log.states.size, is_in_slice(log, slice, now)
-  claim if is_longest_if(log, station, slice, :waiting, :working) { truth.is_longest(station, now) }
-  claim if truth.is_longest(station, now) { is_longest_if(log, station, slice, :working, :waiting) }
+  claim if is_longest_if(log, station, slice, at_worst) { truth.is_longest(station, now) }
+  claim if truth.is_longest(station, now) { is_longest_if(log, station, slice, at_best) }
 
   prove every other in 0..log.states.size {
     stretch_if(log, other, slice, :waiting)
@@ -153,31 +154,31 @@ pub proof fn role_is_bounded(truth: Grid, log: Grid, station: Int, slice: Int, n
 }
 
 // The part of a filled-in pause that has gone by at the end of this second.
-spec fn past_pause_if(log: Grid, station: Int, slice: Int, now: Int, guess: State) -> Int {
-  row = filled_in(log.states[station], guess)
+spec fn past_pause_if(log: Grid, station: Int, slice: Int, now: Int, filling: State) -> Int {
+  row = filled_in(log.states[station], filling)
   if row[slice].is_active { return 0 }
   pause_before(row, log.seconds, slice) + now + 1 - start_of(log, slice)
 }
 
 // The part of a filled-in stretch that has gone by then.
-spec fn past_if(log: Grid, station: Int, slice: Int, now: Int, guess: State) -> Int {
-  if past_pause_if(log, station, slice, now, guess) > log.max_pause { return 0 }
-  row = filled_in(log.states[station], guess)
+spec fn past_if(log: Grid, station: Int, slice: Int, now: Int, filling: State) -> Int {
+  if past_pause_if(log, station, slice, now, filling) > log.max_pause { return 0 }
+  row = filled_in(log.states[station], filling)
   own = if row[slice].is_active { now + 1 - start_of(log, slice) } else { 0 }
   weight_before(log.seconds, row, log.seconds, log.max_pause, slice) + own
 }
 
 // The part of a filled-in pause that's left at the start of this second.
-spec fn rest_pause_if(log: Grid, station: Int, slice: Int, now: Int, guess: State) -> Int {
-  row = filled_in(log.states[station], guess)
+spec fn rest_pause_if(log: Grid, station: Int, slice: Int, now: Int, filling: State) -> Int {
+  row = filled_in(log.states[station], filling)
   if row[slice].is_active { return 0 }
   start_of(log, slice + 1) - now + pause_from(row, log.seconds, slice + 1)
 }
 
 // The part of a filled-in stretch that's left then.
-spec fn rest_if(log: Grid, station: Int, slice: Int, now: Int, guess: State) -> Int {
-  if rest_pause_if(log, station, slice, now, guess) > log.max_pause { return 0 }
-  row = filled_in(log.states[station], guess)
+spec fn rest_if(log: Grid, station: Int, slice: Int, now: Int, filling: State) -> Int {
+  if rest_pause_if(log, station, slice, now, filling) > log.max_pause { return 0 }
+  row = filled_in(log.states[station], filling)
   own = if row[slice].is_active { start_of(log, slice + 1) - now } else { 0 }
   own + weight_from(log.seconds, row, log.seconds, log.max_pause, slice + 1)
 }
@@ -236,21 +237,15 @@ pub proof fn full_log_leaves_no_doubt(analysis: Analysis, sections: [Section], i
     least(analysis.grid, section.slices, station) == tally.sole + tally.shifting
       and most(analysis.grid, section.slices, station) == tally.sole + tally.shifting
   } by {
-    guesses_change_nothing(analysis, section.slices, station, :waiting, :working)  // the least
-    guesses_change_nothing(analysis, section.slices, station, :working, :waiting)  // the most
+    guesses_change_nothing(analysis, section.slices, station, at_worst)
+    guesses_change_nothing(analysis, section.slices, station, at_best)
   }
 }
 
-proof fn guesses_change_nothing(
-  analysis: Analysis,
-  chosen: [Size],
-  station: Int,
-  own: State,
-  others: State,
-) {
+proof fn guesses_change_nothing(analysis: Analysis, chosen: [Size], station: Int, guess: Guess) {
   require is_fully_logged(analysis.grid), 0 <= station < analysis.roles.size
   require every slice in chosen { slice < analysis.grid.seconds.size }
-  claim time_if(analysis.grid, chosen, station, own, others)
+  claim time_if(analysis.grid, chosen, station, guess)
     == chosen.sum(slice => if analysis.roles[station][slice].is_bottleneck {
       analysis.grid.seconds[slice]
     } else {
@@ -258,6 +253,6 @@ proof fn guesses_change_nothing(
     })
 
   prove every row in analysis.grid.states {
-    filled_in(row, own) == row and filled_in(row, others) == row
+    filled_in(row, guess.own) == row and filled_in(row, guess.others) == row
   }
 }

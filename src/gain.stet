@@ -1,9 +1,10 @@
 // Estimates how much time one more arm would save at each station.
-import ./bounds { Bounds, bottlenecks_if, filled, is_longest_if }
+import ./bounds { Bounds, bottlenecks_if, is_longest_if }
 import ./gain_rule {
   has_sections, has_slices, is_next_limit, is_next_limit_if, limiting_if, saved_from, saved_if,
   saved_in_part_if, slack_if, slacks_if,
 }
+import ./guesses { Guess, as_logged, at_best, at_worst, filled }
 import ./roles { Grid }
 import ./sections { Scope, Section, parts_in, parts_of }
 import ./states { State }
@@ -23,13 +24,6 @@ pub data Saving {
 pub fn Saving.next_limit_names(self, stations: [Text]) -> Text {
   @next_limits.map(station => stations[station]).join(" + ")
 }
-
-// The states to put in place of a station's own unlogged time, and of every other station's.
-pub data Guess { own: State, others: State }
-
-pub const as_logged = Guess { own: :unlogged, others: :unlogged }
-pub const at_worst = Guess { own: :waiting, others: :working }
-pub const at_best = Guess { own: :working, others: :waiting }
 
 spec fn Saving.is_of_part(self, grid: Grid, chosen: [Size], station: Int, guess: Guess) -> Bool {
   @limiting == limiting_if(grid, chosen, station, guess)
@@ -57,8 +51,8 @@ pub spec fn Saving.is_of(
     })
 }
 
-fn slack_of(grid: Grid, chosen: [Size], station: Size, guess: State) -> Int {
-  chosen.sum(slice => if filled(grid.states[station][slice], guess) is :waiting | :blocked {
+fn slack_of(grid: Grid, chosen: [Size], station: Size, filling: State) -> Int {
+  chosen.sum(slice => if filled(grid.states[station][slice], filling) is :waiting | :blocked {
     grid.seconds[slice]
   } else {
     0
@@ -96,7 +90,7 @@ fn saving_in_part(
 ) -> Saving {
   proved require is_bottleneck.size == grid.seconds.size, station < grid.states.size
   proved require every slice, found in is_bottleneck {
-    found == is_longest_if(grid, station, slice, guess.own, guess.others)
+    found == is_longest_if(grid, station, slice, guess)
   }
 
   proved require has_slices(grid, chosen)
@@ -147,7 +141,7 @@ fn savings_at(
 ) -> List<Saving> {
   proved require is_bottleneck.size == grid.seconds.size, station < grid.states.size
   proved require every slice, found in is_bottleneck {
-    found == is_longest_if(grid, station, slice, guess.own, guess.others)
+    found == is_longest_if(grid, station, slice, guess)
   }
 
   proved require has_sections(grid, sections)
@@ -184,7 +178,7 @@ fn savings_if(grid: Grid, sections: [Section], arms: [Arms], guess: Guess) -> Li
     }
   }
 
-  bottlenecks = bottlenecks_if(grid, guess.own, guess.others)
+  bottlenecks = bottlenecks_if(grid, guess)
   List.filled_by(arms.size, station => {
     savings_at(grid, sections, station, arms[station], bottlenecks[station], guess)
   })

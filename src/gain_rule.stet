@@ -1,7 +1,7 @@
 // The rule for what one more arm would save, as claims state it. Nothing here is built into the
 // program.
 import ./bounds { is_longest_if }
-import ./gain { Guess }
+import ./guesses { Guess }
 import ./roles { Grid }
 import ./sections { Scope, Section, parts_in }
 import ./states { State }
@@ -41,12 +41,12 @@ pub spec fn has_sections(grid: Grid, sections: [Section]) -> Bool {
   every section in sections { has_slices(grid, section.slices) }
 }
 
-spec fn state_if(grid: Grid, station: Int, slice: Int, guess: State) -> State {
-  if grid.states[station][slice] is :unlogged { guess } else { grid.states[station][slice] }
+spec fn state_if(grid: Grid, station: Int, slice: Int, filling: State) -> State {
+  if grid.states[station][slice] is :unlogged { filling } else { grid.states[station][slice] }
 }
 
 pub spec fn is_limiting_if(grid: Grid, station: Int, slice: Int, guess: Guess) -> Bool {
-  is_longest_if(grid, station, slice, guess.own, guess.others)
+  is_longest_if(grid, station, slice, guess)
     and state_if(grid, station, slice, guess.own) is :working
 }
 

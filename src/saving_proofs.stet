@@ -1,12 +1,12 @@
 // Proves that --gain never promises more than the log has room for. Nothing here is built into the
 // program.
 import ./analysis { Analysis }
-import ./bounds { filled_in }
-import ./gain { Arms, as_logged, estimates_of }
+import ./gain { Arms, estimates_of }
 import ./gain_rule {
   has_sections, has_slices, is_limiting_if, limiting_if, saved_if, saved_in_part_if, slack_if,
   slacks_if,
 }
+import ./guesses { as_logged, filled_in }
 import ./sections {
   Scope, Section, has_no_scope_twice, has_section, parts_in, sections_of, slices_in, slot_at,
 }

@@ -3,12 +3,12 @@
 import ./doubt_proofs { could_be, is_fully_logged, role_is_bounded, start_of }
 import ./gain { Arms, estimates_of }
 import ./gain_rule {
-  cut_of, has_sections, has_slack_if, has_slices, is_limiting_if, limiting_if, saved_from, saved_if,
-  saved_in_part_if, slack_if, slacks_if,
+  cut_of, has_slack_if, is_limiting_if, limiting_if, saved_from, saved_if, saved_in_part_if,
+  slack_if, slacks_if,
 }
 import ./guesses { Guess, as_logged, at_best, at_worst }
-import ./roles { Grid }
-import ./sections { Scope, Section, parts_in }
+import ./roles { Grid, has_slices }
+import ./sections { Scope, Section, has_sections, parts_in }
 
 spec fn really_limits(truth: Grid, station: Int, now: Int) -> Bool {
   truth.is_longest(station, now) and truth.states[station][now] is :working

@@ -2,7 +2,7 @@
 // unlogged. An unlogged second may be all that parts two stretches, so they're measured again.
 import ./guesses { Guess, at_best, at_worst, filled_in }
 import ./roles { Grid }
-import ./sections { Section }
+import ./sections { Section, has_sections }
 import ./states { State }
 
 pub data Bounds { least: Int, most: Int }
@@ -111,9 +111,7 @@ fn seconds_where(grid: Grid, chosen: [Size], counts: [Bool]) -> Int {
 
 // This is indexed as `bounds[section][station]`.
 pub fn bounds_in(grid: Grid, sections: [Section]) -> List<List<Bounds>> {
-  require every section in sections {
-    every slice in section.slices { slice < grid.seconds.size }
-  }
+  proved require has_sections(grid, sections)
 
   claim result.size == sections.size
   claim every row in result { row.size == grid.states.size }

@@ -3,8 +3,8 @@ import ./analysis { Analysis }
 import ./bounds { is_longest_if, least, most, stretch_if, time_if }
 import ./csv_report { verdict_cell }
 import ./guesses { Guess, at_best, at_worst, filled_in }
-import ./roles { Grid }
-import ./sections { Section, sections_of }
+import ./roles { Grid, has_slices }
+import ./sections { Section, has_sections, sections_of }
 import ./states { State }
 import ./stretches { pause_before, pause_from, weight_before, weight_from }
 import ./verdict { verdicts_of }
@@ -43,7 +43,7 @@ spec fn true_time_in(truth: Grid, log: Grid, slice: Int, station: Int) -> Int {
 // A station's real bottleneck time, in the seconds that the chosen slices of the log cover.
 spec fn true_time(truth: Grid, log: Grid, chosen: [Size], station: Int) -> Int {
   require could_be(truth, log), 0 <= station < log.states.size
-  require every slice in chosen { slice < log.seconds.size }
+  require has_slices(log, chosen)
 
   chosen.sum(slice => true_time_in(truth, log, slice, station))
 }
@@ -59,10 +59,7 @@ pub proof fn plain_leader_really_leads(
   rival: Int,
 ) {
   require could_be(truth, log), index < sections.size
-  require every section in sections {
-    every slice in section.slices { slice < log.seconds.size }
-  }
-
+  require has_sections(log, sections)
   require verdicts_of(log, sections)[index] is :clear(named) and named == leader
   require 0 <= rival < log.states.size, rival != leader
   claim true_time(truth, log, sections[index].slices, leader)
@@ -85,10 +82,7 @@ pub proof fn main_station_really_leads(
   rival: Int,
 ) {
   require could_be(truth, log), index < sections.size
-  require every section in sections {
-    every slice in section.slices { slice < log.seconds.size }
-  }
-
+  require has_sections(log, sections)
   require verdict_cell(verdicts_of(log, sections)[index], marked) == "main"
   require 0 <= rival < log.states.size, rival != marked
   claim true_time(truth, log, sections[index].slices, marked)
@@ -99,7 +93,7 @@ pub proof fn main_station_really_leads(
 
 proof fn time_is_bounded(truth: Grid, log: Grid, chosen: [Size], station: Int) {
   require could_be(truth, log), 0 <= station < log.states.size
-  require every slice in chosen { slice < log.seconds.size }
+  require has_slices(log, chosen)
   claim least(log, chosen, station)
     <= true_time(truth, log, chosen, station)
     <= most(log, chosen, station)
@@ -244,7 +238,7 @@ pub proof fn full_log_leaves_no_doubt(analysis: Analysis, sections: [Section], i
 
 proof fn guesses_change_nothing(analysis: Analysis, chosen: [Size], station: Int, guess: Guess) {
   require is_fully_logged(analysis.grid), 0 <= station < analysis.roles.size
-  require every slice in chosen { slice < analysis.grid.seconds.size }
+  require has_slices(analysis.grid, chosen)
   claim time_if(analysis.grid, chosen, station, guess)
     == chosen.sum(slice => if analysis.roles[station][slice].is_bottleneck {
       analysis.grid.seconds[slice]

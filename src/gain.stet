@@ -1,12 +1,12 @@
 // Estimates how much time one more arm would save at each station.
 import ./bounds { Bounds, bottlenecks_if, is_longest_if }
 import ./gain_rule {
-  has_sections, has_slices, is_next_limit, is_next_limit_if, limiting_if, saved_from, saved_if,
-  saved_in_part_if, slack_if, slacks_if,
+  is_next_limit, is_next_limit_if, limiting_if, saved_from, saved_if, saved_in_part_if, slack_if,
+  slacks_if,
 }
 import ./guesses { Guess, as_logged, at_best, at_worst, filled }
-import ./roles { Grid }
-import ./sections { Scope, Section, parts_in, parts_of }
+import ./roles { Grid, has_slices }
+import ./sections { Scope, Section, has_sections, parts_in, parts_of }
 import ./states { State }
 import ./verdict { Verdict, verdict_of }
 
@@ -201,9 +201,7 @@ pub fn Estimate.ranking(self) -> List<Int> {
 // Returns an estimate for each section.
 pub fn estimates_of(grid: Grid, sections: [Section], arms: [Arms]) -> List<Estimate> {
   require arms.size == grid.states.size
-  require every section in sections {
-    every slice in section.slices { slice < grid.seconds.size }
-  }
+  proved require has_sections(grid, sections)
 
   claim result.size == sections.size
   claim every index, estimate in result {

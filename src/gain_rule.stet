@@ -2,8 +2,8 @@
 // program.
 import ./bounds { is_longest_if }
 import ./guesses { Guess }
-import ./roles { Grid }
-import ./sections { Scope, Section, parts_in }
+import ./roles { Grid, has_slices }
+import ./sections { Scope, Section, has_sections, parts_in }
 import ./states { State }
 
 pub spec fn cut_of(arms: Int, limiting: Int) -> Int {
@@ -31,14 +31,6 @@ pub spec fn is_next_limit(
 ) -> Bool {
   saved = saved_from(station, arms, limiting, slacks)
   other != station and slacks.get(other) == saved and saved < cut_of(arms, limiting)
-}
-
-pub spec fn has_slices(grid: Grid, chosen: [Size]) -> Bool {
-  every slice in chosen { slice < grid.seconds.size }
-}
-
-pub spec fn has_sections(grid: Grid, sections: [Section]) -> Bool {
-  every section in sections { has_slices(grid, section.slices) }
 }
 
 spec fn state_if(grid: Grid, station: Int, slice: Int, filling: State) -> State {

@@ -27,6 +27,11 @@ pub fn Grid.new(take seconds: List<Int>, take states: List<List<State>>, max_pau
   Grid { seconds, states, max_pause }
 }
 
+// The chosen positions are all those of slices in this grid.
+pub spec fn has_slices(grid: Grid, chosen: [Size]) -> Bool {
+  every slice in chosen { slice < grid.seconds.size }
+}
+
 // `row` is one station's states, as logged or with guesses in them.
 pub spec fn Grid.stretch_in(self, row: [State], slice: Int) -> Int {
   stretch_total(@seconds, row, @seconds, @max_pause, slice)

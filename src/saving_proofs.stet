@@ -2,13 +2,12 @@
 // program.
 import ./analysis { Analysis }
 import ./gain { Arms, estimates_of }
-import ./gain_rule {
-  has_sections, has_slices, is_limiting_if, limiting_if, saved_if, saved_in_part_if, slack_if,
-  slacks_if,
-}
+import ./gain_rule { is_limiting_if, limiting_if, saved_if, saved_in_part_if, slack_if, slacks_if }
 import ./guesses { as_logged, filled_in }
+import ./roles { has_slices }
 import ./sections {
-  Scope, Section, has_no_scope_twice, has_section, parts_in, sections_of, slices_in, slot_at,
+  Scope, Section, has_no_scope_twice, has_section, has_sections, parts_in, sections_of, slices_in,
+  slot_at,
 }
 import ./schedule { Slot }
 
@@ -65,6 +64,13 @@ pub proof fn saved_is_within_the_log(
   }
 
   section_is_within(analysis, sections, index, station, other, arms[station])
+
+  // That's about the rule for Limiting and Saved, which the estimate follows.
+  prove if estimates_of(analysis.grid, sections, arms) returns estimates {
+    saving = estimates[index].savings[station]
+    saving.arms == arms[station]
+      and saving.is_of(analysis.grid, sections, sections[index].scope, station, as_logged)
+  }
 }
 
 proof fn section_is_within(

@@ -1,5 +1,6 @@
 // Divides the scheduled time among the report's sections.
 import ./analysis { Analysis }
+import ./roles { Grid, has_slices }
 import ./schedule { Slot }
 import ./summary { Summary, summarize }
 
@@ -7,6 +8,11 @@ pub type Scope = everything | product(Text?) | shift(Text) | product_in_shift(Sl
 
 // `slices` has the positions of the slices that the summary counts.
 pub data Section { scope: Scope, slices: List<Size>, summary: Summary }
+
+// Every section's slices are in this grid.
+pub spec fn has_sections(grid: Grid, sections: [Section]) -> Bool {
+  every section in sections { has_slices(grid, section.slices) }
+}
 
 // A second with this shift and product belongs in the section.
 pub spec fn Scope.includes(self, slot: Slot) -> Bool {

@@ -1,6 +1,6 @@
 // Adds up each station's seconds over a chosen set of slices.
 import ./analysis { Analysis }
-import ./roles { Role }
+import ./roles { Role, has_slices }
 import ./states { State }
 
 // One station's seconds. The first six are its states.
@@ -88,7 +88,7 @@ spec fn is_tally_of(tally: Tally, analysis: Analysis, station: Int, chosen: [Siz
 
 fn tally_station(analysis: Analysis, station: Size, chosen: [Size]) -> Tally {
   proved require station < analysis.roles.size
-  proved require every slice in chosen { slice < analysis.grid.seconds.size }
+  proved require has_slices(analysis.grid, chosen)
   claim is_tally_of(result, analysis, station, chosen)
 
   var tally = Tally {}
@@ -116,7 +116,7 @@ pub type Summary {
   claim every tally in @tallies { tally.is_blamed_only_while_active() }
 
 pub spec fn Summary.is_total_of(self, analysis: Analysis, chosen: [Size]) -> Bool {
-  (every slice in chosen { slice < analysis.grid.seconds.size })
+  has_slices(analysis.grid, chosen)
     and @scheduled == chosen.sum(slice => analysis.grid.seconds[slice])
     and @tallies.size == analysis.roles.size
     and every station, tally in @tallies { is_tally_of(tally, analysis, station, chosen) }
@@ -124,7 +124,7 @@ pub spec fn Summary.is_total_of(self, analysis: Analysis, chosen: [Size]) -> Boo
 
 // `chosen` has the positions of the slices to count.
 pub fn summarize(analysis: Analysis, chosen: [Size]) -> Summary {
-  require every slice in chosen { slice < analysis.grid.seconds.size }
+  proved require has_slices(analysis.grid, chosen)
   claim result.is_total_of(analysis, chosen)
 
   var scheduled = 0, no_bottleneck = 0, partly_unlogged = 0

@@ -1,7 +1,7 @@
 // Decides what each section says about where one more arm should go.
 import ./bounds { Bounds, bounds_in, least, most }
 import ./roles { Grid }
-import ./sections { Section }
+import ./sections { Section, has_sections }
 
 // A station is given by its position on the line.
 pub type Verdict =
@@ -69,6 +69,7 @@ spec fn is_beyond_doubt(grid: Grid, chosen: [Size], leader: Int) -> Bool {
 // Returns a verdict for each section. The grid has the whole schedule, since a dropout in one
 // section can cut a stretch that reaches into another.
 pub fn verdicts_of(grid: Grid, sections: [Section]) -> List<Verdict> {
+  proved require has_sections(grid, sections)
   claim result.size == sections.size
   claim every index, found in result {
     found.names_the_leaders(

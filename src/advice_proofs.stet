@@ -3,8 +3,7 @@
 import ./doubt_proofs { could_be, is_fully_logged, role_is_bounded, start_of }
 import ./gain { Arms, estimates_of }
 import ./gain_rule {
-  cut_of, has_slack_if, is_limiting_if, limiting_if, saved_from, saved_if, saved_in_part_if,
-  slack_if, slacks_if,
+  is_limiting_if, limiting_if, saved_from, saved_if, saved_in_part_if, slack_if, slacks_if,
 }
 import ./guesses { Guess, as_logged, at_best, at_worst }
 import ./roles { Grid, has_slices }
@@ -139,9 +138,11 @@ proof fn part_is_bounded(truth: Grid, log: Grid, chosen: [Size], station: Int, a
     slack_is_bounded(truth, log, chosen, station, other)
   }
 
-  // The true limiting time and slacks lie between the two guesses', and so the true Saved does.
+  // The prover can do without the rest, which is kept to explain why the claim holds.
   spec limiting = true_limiting(truth, log, chosen, station)
   spec slacks = true_slacks(truth, log, chosen, station)
+
+  // The true limiting time and slacks are no less than at worst, and so nor is the true Saved.
   more_saves_no_less(
     station,
     arms,
@@ -150,6 +151,8 @@ proof fn part_is_bounded(truth: Grid, log: Grid, chosen: [Size], station: Int, a
     limiting,
     slacks,
   )
+
+  // They're no more than at best, and so nor is the true Saved.
   more_saves_no_less(
     station,
     arms,
@@ -173,8 +176,6 @@ proof fn more_saves_no_less(
   require every other, slack in slacks { slack <= more_slacks[other] }
   claim saved_from(station, arms, limiting, slacks)
     <= saved_from(station, arms, more_limiting, more_slacks)
-
-  prove cut_of(arms, limiting) <= cut_of(arms, more_limiting)
 }
 
 proof fn limiting_is_bounded(truth: Grid, log: Grid, chosen: [Size], station: Int) {
@@ -202,9 +203,6 @@ proof fn slack_is_bounded(truth: Grid, log: Grid, chosen: [Size], station: Int, 
   if chosen.last() is some(slice) {
     slack_is_bounded(truth, log, chosen[..chosen.size - 1], station, other)
     seconds_are_bounded(truth, log, station, slice)
-    spec seconds = true_slack_in(truth, log, slice, station, other)
-    prove if has_slack_if(log, station, other, slice, at_worst) { seconds == log.seconds[slice] }
-    prove if not has_slack_if(log, station, other, slice, at_best) { seconds == 0 }
   }
 }
 
@@ -222,7 +220,12 @@ proof fn seconds_are_bounded(truth: Grid, log: Grid, station: Int, slice: Int) {
 }
 
 // Where no scheduled second is unlogged, no advice is doubted.
-pub proof fn full_log_leaves_no_doubt(log: Grid, sections: [Section], arms: [Arms], index: Size) {
+pub proof fn full_log_leaves_no_advice_in_doubt(
+  log: Grid,
+  sections: [Section],
+  arms: [Arms],
+  index: Size,
+) {
   require is_fully_logged(log), has_sections(log, sections)
   require arms.size == log.states.size, index < sections.size
   claim if estimates_of(log, sections, arms) returns estimates {

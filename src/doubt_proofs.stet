@@ -219,7 +219,11 @@ pub spec fn is_fully_logged(log: Grid) -> Bool {
 }
 
 // Where no scheduled second is unlogged, no leader is doubted.
-pub proof fn full_log_leaves_no_doubt(analysis: Analysis, sections: [Section], index: Size) {
+pub proof fn full_log_leaves_no_leader_in_doubt(
+  analysis: Analysis,
+  sections: [Section],
+  index: Size,
+) {
   require is_fully_logged(analysis.grid), index < sections.size
   require sections_of(analysis) returns _, identical(sections, sections_of(analysis))
   claim if verdicts_of(analysis.grid, sections) returns verdicts {
@@ -231,8 +235,8 @@ pub proof fn full_log_leaves_no_doubt(analysis: Analysis, sections: [Section], i
     least(analysis.grid, section.slices, station) == tally.sole + tally.shifting
       and most(analysis.grid, section.slices, station) == tally.sole + tally.shifting
   } by {
-    guesses_change_nothing(analysis, section.slices, station, at_worst)
-    guesses_change_nothing(analysis, section.slices, station, at_best)
+    guesses_change_nothing(analysis, section.slices, station, at_worst)  // the least
+    guesses_change_nothing(analysis, section.slices, station, at_best)   // the most
   }
 }
 

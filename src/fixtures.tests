@@ -2,7 +2,7 @@
 import tzdata
 import zone
 import ./analysis { Analysis, analyze }
-import ./schedule { Schedule }
+import ./schedule { PlanEntry, Schedule }
 import ./states { History, State }
 import ./summary { Summary, summarize }
 import ./timeline { Span, Timeline }
@@ -29,6 +29,21 @@ fn name_of(letter: Char) -> Text? {
   if letter == ' ' { none } else { "{letter}" }
 }
 
+// The rows are numbered as in a file that has a header, and is in order of time.
+fn entries(picture: Str) -> Timeline<PlanEntry> {
+  var rows = Timeline<PlanEntry>()
+  for index, span in named(picture).spans {
+    entry = PlanEntry { name: span.value, line: index + 2 }
+    rows.push(Span { start: span.start, end: span.end, value: entry })
+  }
+
+  rows
+}
+
+pub fn schedule_of(shifts: Str, breaks: Str, runs: Str = "") -> Schedule {
+  Schedule { shifts: entries(shifts), breaks: entries(breaks), runs: entries(runs) }
+}
+
 table drawn_state(mark: Char) -> State? {
   '#'  => :working
   '.'  => :waiting
@@ -50,7 +65,7 @@ pub fn analysis_of(
   stations: [Str],
   max_pause: Size = 0,
 ) -> Analysis {
-  schedule = Schedule { shifts: named(shifts), breaks: named(breaks), runs: named(runs) }
+  schedule = schedule_of(shifts, breaks, runs)
   analyze(schedule, stations.map(picture => history(picture)), max_pause)
 }
 

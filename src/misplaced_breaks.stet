@@ -1,17 +1,17 @@
 // A break with a mistyped date misses its shift, or swallows another. It may also be meant, as on a
 // holiday, so this is a warning.
-import ./schedule { Schedule }
+import ./schedule { PlanEntry, Schedule }
 import ./timeline { Span, Timeline }
 
 // The break shares no second with any shift, or has every second of one.
-spec fn fits_no_shift(span: Span<Text>, shifts: Timeline<Text>) -> Bool {
+spec fn fits_no_shift(span: Span<PlanEntry>, shifts: Timeline<PlanEntry>) -> Bool {
   (every second in span.start..span.end { shifts.held_at(second) is none })
     or any shift in shifts.spans {
       every second in shift.start..shift.end { span.covers(second) }
     }
 }
 
-fn is_misplaced(span: Span<Text>, shifts: Timeline<Text>) -> Bool {
+fn is_misplaced(span: Span<PlanEntry>, shifts: Timeline<PlanEntry>) -> Bool {
   claim result == fits_no_shift(span, shifts)
 
   touched = shifts.spans_between(span.start, span.end)
@@ -20,38 +20,32 @@ fn is_misplaced(span: Span<Text>, shifts: Timeline<Text>) -> Bool {
 
 data Misplaced { count: Int, first_line: Int }
 
-// The positions of the breaks to warn of.
-spec fn suspects(schedule: Schedule) -> [Int] {
-  breaks = schedule.breaks.spans
-  range_list(0, breaks.size).filter(index => fits_no_shift(breaks[index], schedule.shifts))
+// The breaks to warn of.
+spec fn suspects(schedule: Schedule) -> [Span<PlanEntry>] {
+  schedule.breaks.spans.filter(span => fits_no_shift(span, schedule.shifts))
 }
 
-fn find(schedule: Schedule, lines: [Int]) -> Misplaced? {
-  require lines.size == schedule.breaks.spans.size
+fn find(schedule: Schedule) -> Misplaced? {
   claim (result is none) == suspects(schedule).is_empty()
   claim if result is some(found) {
     found.count == suspects(schedule).size
-      and (any index in suspects(schedule) { lines[index] == found.first_line })
-      and every index in suspects(schedule) { found.first_line <= lines[index] }
+      and (any span in suspects(schedule) { span.value.line == found.first_line })
+      and every span in suspects(schedule) { found.first_line <= span.value.line }
   }
 
-  positions = List.filled_by(lines.size, index => index)
-  misplaced = positions.filter(index => is_misplaced(schedule.breaks.spans[index], schedule.shifts))
-  prove positions == range_list(0, lines.size)
+  misplaced = schedule.breaks.spans.filter(span => is_misplaced(span, schedule.shifts))
   proof filter_same(
-    positions,
-    index => is_misplaced(schedule.breaks.spans[index], schedule.shifts),
-    index => fits_no_shift(schedule.breaks.spans[index], schedule.shifts),
+    schedule.breaks.spans,
+    span => is_misplaced(span, schedule.shifts),
+    span => fits_no_shift(span, schedule.shifts),
   )
-  prove misplaced == suspects(schedule)
-  Misplaced { count: misplaced.size, first_line: try misplaced.map(index => lines[index]).min() }
+  Misplaced { count: misplaced.size, first_line: try misplaced.map(span => span.value.line).min() }
 }
 
-// `lines` has each break's line in breaks.csv.
-pub fn warning(schedule: Schedule, lines: [Int]) -> Text? {
+pub fn warning(schedule: Schedule) -> Text? {
   claim (result is none) == suspects(schedule).is_empty()
 
-  found = try find(schedule, lines)
+  found = try find(schedule)
   "Check the dates of any break that touches no shift or covers a whole one. "
     + "breaks.csv has {found.count}, first at line {found.first_line}."
 }

@@ -1,9 +1,6 @@
-import ./fixtures { named }
+import ./fixtures { schedule_of }
 
-fn count_in(shifts: Str, breaks: Str) -> Int {
-  schedule = Schedule { shifts: named(shifts), breaks: named(breaks), runs: named("") }
-  find(schedule, List.filled(schedule.breaks.spans.size, 2))?.count else 0
-}
+fn count_in(shifts: Str, breaks: Str) -> Int { find(schedule_of(shifts, breaks))?.count else 0 }
 
 test count_in {
   "  dddd  ", "bb    bb" => 2
@@ -15,7 +12,13 @@ test count_in {
 }
 
 test "rows of one shift are judged apart, even where one starts as the other ends" {
-  var shifts = Timeline<Text>()
-  for start in [0, 10] { shifts.push(Span { start, end: start + 10, value: "Day" }) }
-  expect is_misplaced(Span { start: 10, end: 20, value: "Lunch" }, shifts)
+  var shifts = Timeline<PlanEntry>()
+  for (start, line) in [(0, 2), (10, 3)] {
+    shifts.push(Span { start, end: start + 10, value: PlanEntry { name: "Day", line } })
+  }
+
+  expect is_misplaced(
+    Span { start: 10, end: 20, value: PlanEntry { name: "Lunch", line: 2 } },
+    shifts,
+  )
 }

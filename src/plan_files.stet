@@ -3,7 +3,7 @@ import unicode
 import zone { Zone }
 import ./gain { Arms }
 import ./local_time { second_of }
-import ./schedule { Schedule }
+import ./schedule { PlanEntry, Schedule }
 import ./sheet { Row, Sheet }
 import ./timeline { Span, Timeline }
 
@@ -38,40 +38,34 @@ pub fn read_arms(sheet: Sheet, stations: [Text]) -> List<Arms> {
   arms
 }
 
-// Returns the spans, and the line that each is on.
-fn read_spans(sheet: Sheet, name_column: Str, local: Zone) -> (Timeline<Text>, List<Int>) {
-  var rows = List<(Int, Span<Text>)>(), spellings = Map<Text, Text>()
+fn read_spans(sheet: Sheet, name_column: Str, local: Zone) -> Timeline<PlanEntry> {
+  var rows = List<Span<PlanEntry>>(), spellings = Map<Text, Text>()
   sheet.each_row([name_column, "start", "end"], row => {
     written = row.cell(name_column)
     start = second_of(row.time("start", local))
     end = second_of(row.time("end", local))
     if end <= start { fail row.error("the end isn't after the start") }
     name = spellings.get_or_insert(unicode.name_key(written), written)
-    rows.push((row.line(), Span { start, end, value: name }))
+    rows.push(Span { start, end, value: PlanEntry { name, line: row.line() } })
   })
 
-  rows.sort_by_int(((_, span)) => span.start)
-  var spans = Timeline<Text>()
-  for index, (line, span) in rows {
+  rows.sort_by_int(span => span.start)
+  var spans = Timeline<PlanEntry>()
+  for index, span in rows {
     if not spans.ends_by(span.start) {
-      fail sheet.error(line, "this overlaps line {rows[index - 1].0}")
+      fail sheet.error(span.value.line, "this overlaps line {rows[index - 1].value.line}")
     }
 
     spans.push(span)
   }
 
-  (spans, rows.map(((line, _)) => line))
+  spans
 }
 
-// `break_lines` has the line of each of the schedule's breaks.
-pub data Plan { schedule: Schedule, break_lines: List<Int> }
-
-pub fn read_plan(shifts: Sheet, breaks: Sheet, runs: Sheet, local: Zone) -> Plan {
-  (shift_spans, _) = read_spans(shifts, "shift", local)
-  (break_spans, break_lines) = read_spans(breaks, "break", local)
-  (run_spans, _) = read_spans(runs, "product", local)
-  Plan {
-    schedule: Schedule { shifts: shift_spans, breaks: break_spans, runs: run_spans },
-    break_lines,
+pub fn read_schedule(shifts: Sheet, breaks: Sheet, runs: Sheet, local: Zone) -> Schedule {
+  Schedule {
+    shifts: read_spans(shifts, "shift", local),
+    breaks: read_spans(breaks, "break", local),
+    runs: read_spans(runs, "product", local),
   }
 }

@@ -3,11 +3,9 @@ import ./fixtures { denmark }
 import ./model { Calendar }
 
 fn shifts_in(text: Str) -> Text {
-  (shifts, _) = read_spans(Sheet { name: "f", text }, "shift", denmark()) catch e {
-    return e.message()
-  }
+  shifts = read_spans(Sheet { name: "f", text }, "shift", denmark()) catch e { return e.message() }
 
-  shifts.spans.map(span => "{span.value} {span.seconds()}").join(", ")
+  shifts.spans.map(span => "{span.value.name} {span.seconds()}").join(", ")
 }
 
 fn stations_in(text: Str) -> Text {

@@ -91,7 +91,7 @@ fn analyze_logs(
 data Input {
   stations: List<Text>,
   arms: List<Arms>?,  // These are only read for --gain.
-  plan: plan_files.Plan,
+  schedule: Schedule,
   periods: Timeline<Slot>,
   logs: List<List<Change>>,
 }
@@ -103,11 +103,11 @@ fn read_input(sheets: Sheets, settings: Settings) -> Input {
 
   stations = plan_files.read_line(sheets.line)
   arms = if settings.shows_gain { some(plan_files.read_arms(sheets.line, stations)) } else { none }
-  plan = plan_files.read_plan(sheets.shifts, sheets.breaks, sheets.runs, settings.local)
+  schedule = plan_files.read_schedule(sheets.shifts, sheets.breaks, sheets.runs, settings.local)
   logs = state_log.read_changes(sheets.states, stations, settings.local)
-  periods = plan.schedule.periods()
+  periods = schedule.periods()
   if periods.spans.is_empty() { fail sheets.shifts.error(1, "no time is scheduled") }
-  Input { stations, arms, plan, periods, logs }
+  Input { stations, arms, schedule, periods, logs }
 }
 
 // Returns the warnings that every format gets, in the order that they're given.
@@ -116,9 +116,7 @@ fn Input.warnings(self, trust: Trust, local: Zone) -> List<Text> {
 
   var warnings = List<Text>()
   if lost_seconds.is_suspected(@logs, local) { warnings.push(lost_seconds.warning) }
-  if misplaced_breaks.warning(@plan.schedule, @plan.break_lines) is some(warning) {
-    warnings.push(warning)
-  }
+  if misplaced_breaks.warning(@schedule) is some(warning) { warnings.push(warning) }
 
   for station, name in @stations {
     warnings.append(trust.warnings(name, @logs[station], @periods, local))
@@ -151,7 +149,7 @@ fn report_by_section(
 pub fn make(sheets: Sheets, settings: Settings) -> Report {
   input = read_input(sheets, settings)
   warnings = input.warnings(settings.trust, settings.local)
-  analysis = analyze_logs(input.plan.schedule, take input.logs, settings.trust, settings.max_pause)
+  analysis = analyze_logs(input.schedule, take input.logs, settings.trust, settings.max_pause)
   match settings.format {
     :text | :csv =>
       report_by_section(findings_of(analysis, input.arms), input.stations, warnings, settings)

@@ -1,7 +1,14 @@
 // When the line was meant to run, and what it was making.
 import ./timeline { Span, Timeline }
 
-pub data Schedule { shifts: Timeline<Text>, breaks: Timeline<Text>, runs: Timeline<Text> }
+// A row of shifts.csv, breaks.csv or runs.csv, apart from its times.
+pub data PlanEntry { name: Text, line: Int }
+
+pub data Schedule {
+  shifts: Timeline<PlanEntry>,
+  breaks: Timeline<PlanEntry>,
+  runs: Timeline<PlanEntry>,
+}
 
 // What a scheduled second is counted under. Between two runs there's no product.
 pub data Slot { shift: Text, product: Text? }
@@ -13,8 +20,8 @@ pub spec fn Schedule.is_scheduled(self, second: Int) -> Bool {
 pub spec fn Schedule.counts_under(self, second: Int, found: Slot?) -> Bool {
   slot = found else return not @is_scheduled(second)
   @is_scheduled(second)
-    and @shifts.held_at(second) == slot.shift
-    and @runs.held_at(second) == slot.product
+    and @shifts.held_at(second)?.name == slot.shift
+    and @runs.held_at(second)?.name == slot.product
 }
 
 // Returns the scheduled time: the shifts without their breaks, cut wherever the product changes.
@@ -35,7 +42,8 @@ pub fn Schedule.periods(self) -> Timeline<Slot> {
     end = @breaks.steady_until(start, end)
     end = @runs.steady_until(start, end)
     if @shifts.at(start) is some(shift) and @breaks.at(start) is none {
-      periods.push(Span { start, end, value: Slot { shift, product: @runs.at(start) } })
+      slot = Slot { shift: shift.name, product: @runs.at(start)?.name }
+      periods.push(Span { start, end, value: slot })
     }
 
     start = end

@@ -1,8 +1,8 @@
-import ./fixtures { named }
+import ./fixtures { schedule_of }
 
 fn periods_of(shifts: Str, breaks: Str, runs: Str) -> Text {
-  schedule = Schedule { shifts: named(shifts), breaks: named(breaks), runs: named(runs) }
-  schedule.periods().spans
+  schedule_of(shifts, breaks, runs)
+    .periods().spans
     .map(period => {
       product = period.value.product else "none"
       "{period.start}-{period.end} {period.value.shift} {product}"

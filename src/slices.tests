@@ -1,9 +1,7 @@
-import ./fixtures { history, named }
-import ./schedule { Schedule }
+import ./fixtures { history, schedule_of }
 
 fn slices_of(shifts: Str, breaks: Str, histories: [History]) -> Timeline<Size> {
-  schedule = Schedule { shifts: named(shifts), breaks: named(breaks), runs: named("") }
-  cut(schedule.periods(), histories)
+  cut(schedule_of(shifts, breaks).periods(), histories)
 }
 
 test "a slice ends when any station changes its state" {

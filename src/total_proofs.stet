@@ -7,8 +7,8 @@ import ./states { History, State, state_at }
 
 // The second is in a shift and not in a break, and has the section's shift and product.
 spec fn belongs(schedule: Schedule, scope: Scope, second: Int) -> Bool {
-  shift = schedule.shifts.held_at(second)
-  product = schedule.runs.held_at(second)
+  shift = schedule.shifts.held_at(second)?.name
+  product = schedule.runs.held_at(second)?.name
   shift is not none and schedule.breaks.held_at(second) is none and match scope {
     :everything => true
     :product(wanted) => product == wanted

@@ -1,8 +1,8 @@
 // While a buffer fills, the faster station ahead of it never stops, and so looks like the
 // bottleneck. A log can't show a buffer, so this is a warning.
 import ./summary { Summary }
-import ./text_report { percent }
 import ./verdict { Verdict }
+import ./wording { percent }
 
 spec fn active_time(summary: Summary, station: Int) -> Int {
   tally = summary.tallies[station]

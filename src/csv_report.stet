@@ -7,6 +7,7 @@ import ./gain { Estimate }
 import ./local_time
 import ./sections { Scope }
 import ./verdict { Verdict }
+import ./wording { joined_names }
 
 const header: List<Text> = [
   "scope", "product", "shift", "station", "scheduled", "bottleneck", "sole", "shifting",
@@ -29,7 +30,7 @@ fn scope_cells(scope: Scope) -> List<Text> {
 }
 
 // The cell is empty unless the verdict names the station.
-fn standing(found: Verdict, station: Size, if_clear: Str) -> Text {
+fn verdict_word(found: Verdict, station: Size, if_clear: Str) -> Text {
   match found {
     :clear(leader) if leader == station => if_clear
     :doubtful(leader) if leader == station => "doubtful"
@@ -39,7 +40,7 @@ fn standing(found: Verdict, station: Size, if_clear: Str) -> Text {
 }
 
 pub fn verdict_cell(found: Verdict, station: Size) -> Text {
-  standing(found, station, if_clear: "main")
+  verdict_word(found, station, if_clear: "main")
 }
 
 fn gain_cells(estimate: Estimate, station: Size, stations: [Text]) -> List<Text> {
@@ -48,15 +49,17 @@ fn gain_cells(estimate: Estimate, station: Size, stations: [Text]) -> List<Text>
     "{saving.arms}",
     "{saving.limiting}",
     "{saving.saved}",
-    saving.next_limit_names(stations),
-    standing(estimate.advice, station, if_clear: "best"),
+    joined_names(saving.next_limits, stations),
+    verdict_word(estimate.advice, station, if_clear: "best"),
   ]
 }
 
 // Without this, Excel garbles æ, ø and å.
 const byte_order_mark: Text = "\u{feff}"
 
-// This guards against formulas, so it quotes the whole row if a cell has " + " in it.
+// The writer keeps any cell from running as a formula, even in a spreadsheet that's set to another
+// separator. One that splits at spaces would cut Weld + Pack into pieces, of which one starts with
+// a +, as a formula may. So a row with joined names has all its cells in quotes.
 fn row_text(cells: [Text], separator: csv.Separator) -> Text {
   var writer = csv.Writer.for_people(separator, line_ending: :lf)
   writer.write_row(cells)
@@ -103,15 +106,6 @@ fn continues_in_next(analysis: Analysis, slice: Size) -> Bool {
     and analysis.roles.all(row => row[slice + 1] == row[slice])
 }
 
-fn names_where(stations: [Text], is_wanted: fn(Int) -> Bool) -> Text {
-  var names = List<Text>()
-  for station, name in stations {
-    if is_wanted(station) { names.push(name) }
-  }
-
-  names.join(" + ")
-}
-
 // Lists who was the bottleneck when. A row ends when a role changes, or when its period does.
 pub fn timeline(
   analysis: Analysis,
@@ -119,19 +113,22 @@ pub fn timeline(
   local: Zone,
   separator: csv.Separator,
 ) -> Text {
+  positions = List.filled_by(stations.size, station => station)
   var text = byte_order_mark + row_text(timeline_header, separator), first = 0
   for index, slice in analysis.slices.spans {
     if continues_in_next(analysis, index) { continue }
     start = analysis.slices.spans[first].start
     slot = analysis.slot(slice)
+    bottlenecks = positions.filter(station => analysis.roles[station][index].is_bottleneck)
+    runners_up = positions.filter(station => analysis.roles[station][index] is :runner_up)
     cells: List<Text> = [
       local_time.format(start, local),
       local_time.format(slice.end, local),
       "{slice.end - start}",
       slot.product else "",
       slot.shift,
-      names_where(stations, station => analysis.roles[station][index].is_bottleneck),
-      names_where(stations, station => analysis.roles[station][index] is :runner_up),
+      joined_names(bottlenecks, stations),
+      joined_names(runners_up, stations),
     ]
     text.add(row_text(cells, separator))
     first = index + 1

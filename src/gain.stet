@@ -21,10 +21,6 @@ pub data Saving {
   next_limits: List<Int> = [],  // These stations had too little slack for it to save its whole cut.
 }
 
-pub fn Saving.next_limit_names(self, stations: [Text]) -> Text {
-  @next_limits.map(station => stations[station]).join(" + ")
-}
-
 spec fn Saving.is_of_part(self, grid: Grid, chosen: [Size], station: Int, guess: Guess) -> Bool {
   @limiting == limiting_if(grid, chosen, station, guess)
     and @saved == saved_in_part_if(grid, chosen, station, @arms, guess)

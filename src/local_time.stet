@@ -60,6 +60,3 @@ pub fn second_of(moment: Moment) -> Second { moment.micros().floor_div(1_000_000
 pub fn format(second: Second, local: Zone) -> Text {
   local.format("%F %T%:z", Moment.from_seconds(second))
 }
-
-// Writes minutes and seconds, as in 450:05, so that nothing is rounded and the columns add up.
-pub fn minutes(seconds: Int) -> Text { "{seconds / 60}:{(seconds % 60).zero_pad(2)}" }

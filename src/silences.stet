@@ -1,10 +1,11 @@
 // A log of changes can't show whether a silent station kept its state or lost its logger. This
 // applies what the user knows about that, and warns of the silences that could sway the report.
 import zone { Zone }
-import ./local_time { minutes }
+import ./local_time
 import ./schedule { Slot }
 import ./states { Change, History, State, history_of, is_in_order, state_at }
 import ./timeline { Second, Timeline }
+import ./wording { minutes }
 
 pub data Trust {
   logged_until: Second? = none,  // The loggers were still running then.

@@ -3,14 +3,9 @@ import printf
 import unicode
 import ./gain { Estimate, Saving }
 import ./findings { Finding, overall }
-import ./local_time { minutes }
 import ./sections { Scope }
 import ./summary { Summary }
-
-pub fn percent(seconds: Int, whole: Int) -> Text {
-  tenths = seconds.mul_div(1000, whole, :half_up) else panic("a section has scheduled time")
-  "{tenths / 10}.{tenths % 10}%"
-}
+import ./wording { joined_names, minutes, percent }
 
 fn product_title(product: Text?) -> Text {
   if product is some(name) { "Product {name}" } else { "Outside product runs" }
@@ -96,7 +91,7 @@ fn gain_table(estimate: Estimate, scheduled: Int, stations: [Text]) -> Text {
       minutes(saving.limiting),
       minutes(saving.saved),
       gain_percent(saving, scheduled),
-      if saving.next_limits.is_empty() { "-" } else { saving.next_limit_names(stations) },
+      if saving.next_limits.is_empty() { "-" } else { joined_names(saving.next_limits, stations) },
     ])
   }
 

@@ -30,6 +30,3 @@ test "nor can a name in the advice on gain, or as a next limit" {
     "One more arm should help most at a?, for about 33.3% more output.",
   ]
 }
-
-expect minutes(27_005) == "450:05"
-expect percent(2, 3) == "66.7%"

@@ -77,11 +77,5 @@ pub fn Timeline.spans_between(self, start: Second, end: Second) -> [Span<T>] {
 pub fn Timeline.seconds_between(self, start: Second, end: Second) -> Int {
   require start <= end
 
-  var seconds = 0
-  for span in @spans[@first_unfinished(start)..] {
-    if span.start >= end { break }
-    seconds += min(span.end, end) - max(span.start, start)
-  }
-
-  seconds
+  @spans_between(start, end).sum(span => min(span.end, end) - max(span.start, start))
 }

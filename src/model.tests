@@ -150,24 +150,25 @@ pub fn runners_up_at(case: Case, ticks: [Scheduled], now: Int) -> List<Int> {
   )
 }
 
-// The CSV has all but the last three, in this order.
-pub type Column =
-  | scheduled
-  | bottleneck
-  | sole
-  | shifting
-  | runner_up
-  | working
-  | waiting
-  | blocked
-  | down
-  | changeover
-  | unlogged
-  | lost
-  | held_up
-  | stopped
-  | no_bottleneck
-  | partly_unlogged
+// Those that the CSV has are in its order.
+pub table Column  | is_in_csv: Bool {
+  scheduled       | true
+  bottleneck      | true
+  sole            | true
+  shifting        | true
+  runner_up       | true
+  working         | true
+  waiting         | true
+  blocked         | true
+  down            | true
+  changeover      | true
+  unlogged        | true
+  lost            | true
+  held_up         | true
+  stopped         | false
+  no_bottleneck   | false
+  partly_unlogged | false
+}
 
 // Says which columns this tick is counted in.
 fn columns_at(case: Case, ticks: [Scheduled], station: Int, now: Int) -> List<Column> {

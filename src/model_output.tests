@@ -55,7 +55,7 @@ fn verdict_cells(case: Case, section: Section) -> List<Text> {
 }
 
 pub fn expected_totals(case: Case) -> Text {
-  columns = Column.all[..Column.all.size - 3]
+  columns = Column.all.filter(column => column.is_in_csv)
   var rows: List<Text> = [
     "scope,product,shift,station" + columns.map(column => ",{column.name}").join(""),
   ]
@@ -173,17 +173,19 @@ fn expected_buffer_warning(case: Case) -> Text? {
   buffer_warning(stations[later], stations[advised], percent(active[later], scheduled))
 }
 
-pub fn expected_warnings(case: Case, written: Written, is_timeline: Bool = false) -> List<Text> {
-  var warnings = [0, 1, 2].flat_map(station => warnings_of(case, station))
-  if written.breaks.find_where(row => written.is_misplaced(row)) is some(index) {
-    warnings.insert(
-      0,
-      break_warning(written.breaks.count(row => written.is_misplaced(row)), index + 2),
-    )
-  }
+fn expected_break_warning(written: Written) -> Text? {
+  first = try written.breaks.find_where(row => written.is_misplaced(row))
+  count = written.breaks.count(row => written.is_misplaced(row))
+  break_warning(count, first_line: first + 2)  // The header is line 1.
+}
 
-  if case.has_lost_seconds(written.log) { warnings.insert(0, lost_seconds_warning) }
-  if not is_timeline and expected_buffer_warning(case) is some(last) { warnings.push(last) }
+// The order of the warnings is a rule.
+pub fn expected_warnings(case: Case, written: Written, is_timeline: Bool = false) -> List<Text> {
+  var warnings = List<Text>()
+  if case.has_lost_seconds(written.log) { warnings.push(lost_seconds_warning) }
+  if expected_break_warning(written) is some(warning) { warnings.push(warning) }
+  for station in 0..3 { warnings.append(warnings_of(case, station)) }
+  if not is_timeline and expected_buffer_warning(case) is some(warning) { warnings.push(warning) }
   warnings
 }
 

@@ -73,13 +73,17 @@ fn printed_verdicts(case: Case) -> List<(model.Scope, Text)> {
   List.filled_by(scopes.size, index => (scopes[index], "{verdicts[index]}"))
 }
 
-// Returns one column of the CSV, without its heading.
-fn printed_column(case: Case, heading: Str) -> List<Text> {
+// Returns some columns of the CSV, without their headings.
+fn printed_columns(case: Case, headings: [Str]) -> List<List<Text>> {
   output = without_quotes(report_on(case, :csv).text)
   rows = output.lines().map(row => row.split(',').list())
-  column = rows[0].find(heading) else panic("the CSV has no such column")
-  rows[1..].map(cells => "{cells[column]}")
+  headings.map(heading => {
+    column = rows[0].find(heading) else panic("the CSV has no such column")
+    rows[1..].map(cells => "{cells[column]}")
+  })
 }
+
+fn printed_column(case: Case, heading: Str) -> List<Text> { printed_columns(case, [heading])[0] }
 
 test "the CSV names the same stations as the text report, with the same doubts" (
   factory: Factory,
@@ -199,22 +203,14 @@ test "plain leaders and advice hold under the same --max-pause, whatever went un
   expect_plain_advice_holds(with_gain(case, arms), marks)
 }
 
-// Returns the six states and Lost, from each row of the CSV.
-fn state_times(case: Case) -> List<Text> {
-  report_on(case, :csv).text
-    .lines()
-    .map(row => without_quotes(row).split(',').list()[9..16].join(","))
-}
-
 test "--max-pause changes no time in any state, and no Lost time" (
   factory: Factory,
   silences: Silences,
   pauses: Pauses,
 ) {
   case = with_silences(ticks_of(factory), silences)
-  times = state_times(case)
-  expect times[0] == "working,waiting,blocked,down,changeover,unlogged,lost"
-  expect state_times(with_pauses(case, pauses)) == times
+  headings = ["working", "waiting", "blocked", "down", "changeover", "unlogged", "lost"]
+  expect printed_columns(with_pauses(case, pauses), headings) == printed_columns(case, headings)
 }
 
 test "a line that's nearly always busy matches the model" (lapses: [Lapse; 8], shows_gain: Bool) {

@@ -41,7 +41,7 @@ The analysis:
 - A station with 0 arms can still be another's next limit. On a line of one station, Saved is the whole Cut.
 
 The warnings:
-- A silence while waiting or blocked is warned of only if over an hour of it is scheduled.
+- A long silence in an active state is warned of if any of it is scheduled. While waiting or blocked, over an hour of it has to be.
 - For the warning of lost seconds, a whole minute is one on the factory's clocks, even in a zone whose offset once had seconds in it. The two 02:30s of the night when the clocks go back are different minutes.
 
 The output:

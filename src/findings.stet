@@ -1,7 +1,7 @@
 // Gathers all that the report has to say of each section.
 import ./analysis { Analysis }
 import ./gain { Arms, Estimate, estimates_of }
-import ./sections { Scope, sections_of }
+import ./sections { Scope, Section, sections_of }
 import ./summary { Summary }
 import ./verdict { Verdict, verdicts_of }
 
@@ -18,11 +18,13 @@ pub fn overall(findings: [Finding]) -> read Finding { findings[0] }
 pub fn findings_of(analysis: Analysis, arms: List<Arms>?) -> List<Finding> {
   sections = sections_of(analysis)
   verdicts = verdicts_of(analysis.grid, sections)
-  estimates = arms.map(counts => estimates_of(analysis.grid, sections, counts))
-  List.filled_by(sections.size, index => Finding {
-    scope: sections[index].scope,
-    summary: sections[index].summary,
-    verdict: verdicts[index],
-    estimate: if estimates is some(found) { some(found[index]) } else { none },
-  })
+  estimates = arms.map(counts => estimates_of(analysis.grid, sections, counts)) else []
+  var findings = List<Finding>()
+  for index, section in take sections {
+    Section { scope, summary, .. } = take section
+    findings.push(Finding { scope, summary, verdict: verdicts[index], estimate: none })
+  }
+
+  for index, estimate in take estimates { findings[index].estimate = estimate }
+  findings
 }

@@ -9,13 +9,12 @@ import ./gain { Arms }
 import ./lost_seconds
 import ./misplaced_breaks
 import ./plan_files
-import ./schedule { Schedule, Slot }
+import ./schedule { Schedule }
 import ./sheet { Sheet }
 import ./silences { Trust }
 import ./state_log
 import ./states { Change, History, is_in_order, state_at }
 import ./text_report
-import ./timeline { Timeline }
 
 pub data Sheets { line: Sheet, shifts: Sheet, breaks: Sheet, runs: Sheet, states: Sheet }
 
@@ -92,7 +91,6 @@ data Input {
   stations: List<Text>,
   arms: List<Arms>?,  // These are only read for --gain.
   schedule: Schedule,
-  periods: Timeline<Slot>,
   logs: List<List<Change>>,
 }
 
@@ -105,9 +103,8 @@ fn read_input(sheets: Sheets, settings: Settings) -> Input {
   arms = if settings.shows_gain { some(plan_files.read_arms(sheets.line, stations)) } else { none }
   schedule = plan_files.read_schedule(sheets.shifts, sheets.breaks, sheets.runs, settings.local)
   logs = state_log.read_changes(sheets.states, stations, settings.local)
-  periods = schedule.periods()
-  if periods.spans.is_empty() { fail sheets.shifts.error(1, "no time is scheduled") }
-  Input { stations, arms, schedule, periods, logs }
+  if schedule.is_empty() { fail sheets.shifts.error(1, "no time is scheduled") }
+  Input { stations, arms, schedule, logs }
 }
 
 // Returns the warnings that every format gets, in the order that they're given.
@@ -119,7 +116,7 @@ fn Input.warnings(self, trust: Trust, local: Zone) -> List<Text> {
   if misplaced_breaks.warning(@schedule) is some(warning) { warnings.push(warning) }
 
   for station, name in @stations {
-    warnings.append(trust.warnings(name, @logs[station], @periods, local))
+    warnings.append(trust.warnings(name, @logs[station], @schedule, local))
   }
 
   warnings

@@ -1,5 +1,5 @@
 // When the line was meant to run, and what it was making.
-import ./timeline { Span, Timeline }
+import ./timeline { Second, Span, Timeline }
 
 // A row of shifts.csv, breaks.csv or runs.csv, apart from its times.
 pub data PlanEntry { name: Text, line: Int }
@@ -23,6 +23,18 @@ pub spec fn Schedule.counts_under(self, second: Int, found: Slot?) -> Bool {
     and @shifts.held_at(second)?.name == slot.shift
     and @runs.held_at(second)?.name == slot.product
 }
+
+// Returns how many of the seconds from `start` up to `end` are scheduled.
+pub fn Schedule.seconds_between(self, start: Second, end: Second) -> Int {
+  require start <= end
+
+  @shifts.spans_between(start, end).sum(shift => {
+    (from, to) = (max(shift.start, start), min(shift.end, end))
+    to - from - @breaks.seconds_between(from, to)
+  })
+}
+
+pub fn Schedule.is_empty(self) -> Bool { @seconds_between(Int.min_value(), Int.max_value()) == 0 }
 
 // Returns the scheduled time: the shifts without their breaks, cut wherever the product changes.
 pub fn Schedule.periods(self) -> Timeline<Slot> {

@@ -30,3 +30,16 @@ test "nothing is scheduled without a shift, or in one that's all break" {
   expect periods_of("", "b", "pp") == ""
   expect periods_of("dd", "bb", "pp") == ""
 }
+
+test "the seconds that are counted as scheduled are those in the periods" (
+  seconds: List<(Bool, Bool)>,
+  start: u8,
+  length: u8,
+) {
+  shifts = seconds.map(((is_shift, _)) => if is_shift { "d" } else { " " }).join("")
+  breaks = seconds.map(((_, is_break)) => if is_break { "b" } else { " " }).join("")
+  schedule = schedule_of(shifts, breaks)
+  end = Int(start) + length
+  expect schedule.seconds_between(start, end) == schedule.periods().seconds_between(start, end)
+  expect schedule.is_empty() == schedule.periods().spans.is_empty()
+}

@@ -2,9 +2,9 @@
 // applies what the user knows about that, and warns of the silences that could sway the report.
 import zone { Zone }
 import ./local_time
-import ./schedule { Slot }
+import ./schedule { Schedule }
 import ./states { Change, History, State, history_of, is_in_order, state_at }
-import ./timeline { Second, Timeline }
+import ./timeline { Second }
 import ./wording { minutes }
 
 pub data Trust {
@@ -67,9 +67,9 @@ fn Trust.apply(self, edit changes: List<Change>) {
 const long_silence = 3600
 
 // A station that waits overnight is ordinary, so an inactive state is judged by its scheduled time.
-fn is_suspect(change: Change, end: Second, periods: Timeline<Slot>) -> Bool {
+fn is_suspect(change: Change, end: Second, schedule: Schedule) -> Bool {
   if change.state is :unlogged or end - change.second <= long_silence { return false }
-  periods.seconds_between(change.second, end)
+  schedule.seconds_between(change.second, end)
     > if change.state.is_active { 0 } else { long_silence }
 }
 
@@ -78,7 +78,7 @@ pub fn Trust.warnings(
   self,
   station: Str,
   changes: [Change],
-  periods: Timeline<Slot>,
+  schedule: Schedule,
   local: Zone,
 ) -> List<Text> {
   last = changes.last() else return ["{station} has no rows, so all its time is unlogged."]
@@ -87,7 +87,7 @@ pub fn Trust.warnings(
   suspects = List
     .filled_by(changes.size, index => index)
     .filter(
-      index => is_suspect(changes[index], changes.get(index + 1)?.second else log_end, periods)
+      index => is_suspect(changes[index], changes.get(index + 1)?.second else log_end, schedule)
     )
   if @max_silence is none and suspects.first() is some(index) {
     warnings.push(
@@ -97,7 +97,7 @@ pub fn Trust.warnings(
     )
   }
 
-  unclosed = periods.seconds_between(last.second, Int.max_value())
+  unclosed = schedule.seconds_between(last.second, Int.max_value())
   if log_end == last.second and last.state is not :unlogged and unclosed > 0 {
     warnings.push(
       "{station}'s last row is at {local_time.format(last.second, local)}, so the "

@@ -1,5 +1,5 @@
+import ./fixtures { schedule_of }
 import ./states { State }
-import ./timeline { Span }
 
 fn changes_of(rows: [(Int, State)]) -> List<Change> {
   rows.map(((second, state)) => Change { second, state })
@@ -13,9 +13,8 @@ fn trusted(trust: Trust, rows: [(Int, State)]) -> List<Change> {
 
 // The first two hours of 1970 are scheduled.
 fn warnings_on(rows: [(Int, State)], trust: Trust = Trust {}) -> List<Text> {
-  var periods = Timeline<Slot>()
-  periods.push(Span { start: 0, end: 7200, value: Slot { shift: "Day", product: none } })
-  trust.warnings("Weld", changes_of(rows), periods, Zone.new_utc())
+  schedule = schedule_of("d".repeat(7200), breaks: "")
+  trust.warnings("Weld", changes_of(rows), schedule, Zone.new_utc())
 }
 
 test "the last state lasts until the time that the user vouches for" {
